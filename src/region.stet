@@ -1,0 +1,94 @@
+// The rule that decides whether one region has power, from what its feed has reported.
+
+// How far a feed's clock may run ahead of ours before its observations stop being recent.
+const max_clock_skew = 10s
+
+// How far ahead the date on a report of trouble is believed. Without a limit, one mistyped year
+// would hold an outage for ever. It's generous, so that a feed whose clock runs fast still has its
+// reports compared in the order that it made them.
+const max_trouble_lead = 1h
+
+pub type Status = unknown | outage | in_service
+
+// Two observations of a region are the same one if they say the same about the same moment.
+pub data Observation { power_out: Bool, observed_at: Moment }
+
+pub fn is_recent(observed_at: Moment, now: Moment, freshness: Duration) -> Bool {
+  claim result == (-10_000_000 <= now.micros() - observed_at.micros() <= freshness.micros())
+
+  -max_clock_skew <= now - observed_at <= freshness
+}
+
+// All that has to be remembered of a region's observations. Each field is a time of observation.
+pub type Evidence {
+  pub readonly last_trouble: Moment? = none,
+  // The healthy observation that the next one may pair up with.
+  pub readonly last_healthy: Moment? = none,
+  // The earlier of the two healthy observations that last showed the region to be in service.
+  pub readonly cleared_at: Moment? = none,
+}
+  claim if @last_healthy is some(healthy) and @last_trouble is some(trouble) { healthy > trouble }
+  claim if @cleared_at is some(cleared) and @last_trouble is some(trouble) { cleared > trouble }
+
+pub fn Evidence.new() -> Evidence { Evidence {} }
+
+pub fn Evidence.status(self) -> Status {
+  if @cleared_at is not none { return :in_service }
+  if @last_trouble is none { :unknown } else { :outage }
+}
+
+// Returns the evidence once `seen` has been heard at the time `now`.
+pub fn Evidence.after(self, seen: Observation, now: Moment, freshness: Duration) -> Evidence {
+  // Service is restored when, and only when, there are two separate healthy observations, both
+  // recent and both later than the last trouble.
+  claim if @status() != :in_service {
+    (result.status() == :in_service)
+      == (not seen.power_out
+        and @last_healthy is some(first)
+        and first != seen.observed_at
+        and [first, seen.observed_at].all(at => is_recent(at, now, freshness))
+        and (@last_trouble is none
+          or @last_trouble is some(trouble) and seen.observed_at > trouble))
+  }
+
+  // New trouble starts the count over, unless two later observations have already cleared it.
+  claim if seen.power_out and result.last_trouble != @last_trouble {
+    result.status() == :outage and result.last_healthy is none
+      or @cleared_at is some(cleared) and cleared > min(seen.observed_at, now + 1h)
+  }
+
+  if seen.power_out {
+    @after_trouble(min(seen.observed_at, now + max_trouble_lead))
+  } else {
+    @after_healthy(seen.observed_at, now, freshness)
+  }
+}
+
+fn Evidence.is_after_trouble(self, at: Moment) -> Bool {
+  trouble = @last_trouble else return true
+  at > trouble
+}
+
+fn Evidence.after_trouble(self, at: Moment) -> Evidence {
+  if not @is_after_trouble(at) { return self }
+
+  // A report that turns up late doesn't reopen an outage that two later observations have closed.
+  if @cleared_at is some(cleared)
+      and cleared > at
+      and @last_healthy is some(healthy)
+      and healthy > at {
+    return Evidence { ..self, last_trouble: at }
+  }
+
+  Evidence { last_trouble: at }
+}
+
+fn Evidence.after_healthy(self, at: Moment, now: Moment, freshness: Duration) -> Evidence {
+  if not is_recent(at, now, freshness) or not @is_after_trouble(at) { return self }
+
+  if @last_healthy is some(other) and other != at and is_recent(other, now, freshness) {
+    return Evidence { ..self, last_healthy: max(other, at), cleared_at: min(other, at) }
+  }
+
+  Evidence { ..self, last_healthy: at }
+}

@@ -1,0 +1,94 @@
+const freshness = 5m
+
+fn at(seconds: Int) -> Moment { Moment.from_seconds(1_800_000_000 + seconds) }
+
+// An observation, and when it was heard.
+type Report { seen: Observation, heard: Moment }
+
+fn trouble(observed: Int, heard: Int? = none) -> Report {
+  seen = Observation { power_out: true, observed_at: at(observed) }
+  Report { seen, heard: at(heard else observed) }
+}
+
+fn healthy(observed: Int, heard: Int? = none) -> Report {
+  seen = Observation { power_out: false, observed_at: at(observed) }
+  Report { seen, heard: at(heard else observed) }
+}
+
+fn status_after(reports: [Report]) -> Status {
+  var evidence = Evidence.new()
+  for report in reports {
+    evidence = evidence.after(report.seen, report.heard, freshness)
+  }
+
+  evidence.status()
+}
+
+test "a new region is unknown until it has trouble or two healthy observations" {
+  expect status_after([]) == :unknown
+  expect status_after([healthy(0)]) == :unknown
+  expect status_after([healthy(0), healthy(30)]) == :in_service
+  expect status_after([trouble(0, heard: 9000)]) == :outage
+}
+
+test "restoration takes two healthy observations, in either order" {
+  expect status_after([trouble(0), healthy(30)]) == :outage
+  expect status_after([trouble(0), healthy(30), healthy(60)]) == :in_service
+  expect status_after([trouble(0), healthy(60), healthy(30, heard: 90)]) == :in_service
+}
+
+test "the same observation counts once" {
+  expect status_after([trouble(0), healthy(30), healthy(30, heard: 60)]) == :outage
+}
+
+test "good service from before the trouble, or from the same moment, doesn't count" {
+  expect status_after([trouble(50), healthy(10, heard: 60), healthy(20, heard: 90)]) == :outage
+  expect status_after([trouble(50), healthy(50, heard: 60), healthy(90)]) == :outage
+  expect status_after([healthy(0), healthy(50), trouble(50)]) == :outage
+}
+
+test "both observations have to be recent when the second is heard" {
+  expect status_after([trouble(0), healthy(30), healthy(330)]) == :in_service
+  expect status_after([trouble(0), healthy(30), healthy(331)]) == :outage
+  expect status_after([trouble(0), healthy(30), healthy(331), healthy(360)]) == :in_service
+  expect status_after([trouble(0), healthy(400), healthy(30, heard: 430)]) == :outage
+}
+
+test "new trouble starts the count over, and trouble that was already known doesn't" {
+  expect status_after([trouble(0), healthy(30), trouble(60), healthy(90)]) == :outage
+  expect status_after([trouble(0), healthy(30), trouble(20, heard: 60), healthy(90)]) == :outage
+  expect status_after([trouble(0), healthy(30), trouble(0, heard: 60), healthy(90)]) == :in_service
+}
+
+test "older trouble doesn't make room for older good service" {
+  expect status_after([
+    trouble(50),
+    trouble(0, heard: 60),
+    healthy(10, heard: 90),
+    healthy(20, heard: 120),
+  ]) == :outage
+}
+
+test "late trouble reopens an outage unless both confirmations came after it" {
+  expect status_after([healthy(30), healthy(60), trouble(29, heard: 90)]) == :in_service
+  expect status_after([healthy(30), healthy(60), trouble(30, heard: 90)]) == :outage
+}
+
+test "good service that's dated in the future doesn't count" {
+  expect status_after([trouble(0), healthy(40, heard: 30), healthy(70, heard: 60)]) == :in_service
+  expect status_after([trouble(0), healthy(41, heard: 30), healthy(70, heard: 60)]) == :outage
+}
+
+test "a feed whose clock runs fast can't clear an outage with its older reports" {
+  expect status_after([trouble(120, heard: 0), healthy(60), healthy(90)]) == :outage
+}
+
+test "trouble with a mistyped year holds an outage for an hour" {
+  mistyped = trouble(2_000_000_000, heard: 0)
+  expect status_after([mistyped, healthy(3600), healthy(3630)]) == :outage
+  expect status_after([mistyped, healthy(3601), healthy(3630)]) == :in_service
+}
+
+test "an observation from before the clock was set back doesn't block restoration" {
+  expect status_after([trouble(0), healthy(9000), healthy(30), healthy(60)]) == :in_service
+}
