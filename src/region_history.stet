@@ -1,0 +1,65 @@
+// What holds of a region after any reports at all, however late, repeated or out of order. This is
+// only for the prover. It speaks of the reports themselves, and not of what Evidence keeps of them.
+import ./region { Evidence, Observation }
+
+pub data Report { seen: Observation, heard: Moment }
+
+spec fn is_healthy_and_recent(report: Report, freshness: Duration) -> Bool {
+  age = report.heard.micros() - report.seen.observed_at.micros()
+  not report.seen.power_out and -10_000_000 <= age <= freshness.micros()
+}
+
+// Whether some report of good service at the time `at` was recent when it was heard.
+spec fn shows_service(reports: [Report], at: Moment, freshness: Duration) -> Bool {
+  any report in reports {
+    report.seen.observed_at == at and is_healthy_and_recent(report, freshness)
+  }
+}
+
+// Trouble that's dated over an hour ahead is taken to be an hour ahead.
+spec fn is_after_all_trouble(reports: [Report], at: Moment) -> Bool {
+  every report in reports {
+    if report.seen.power_out { at > min(report.seen.observed_at, report.heard + 1h) }
+  }
+}
+
+pub fn replay(reports: [Report], freshness: Duration) -> Evidence {
+  // A region is never said to be in service unless two different healthy observations are later
+  // than every report of trouble that was ever heard.
+  claim if result.status() == :in_service {
+    any earlier: Moment {
+      is_after_all_trouble(reports, earlier)
+        and shows_service(reports, earlier, freshness)
+        and any report in reports {
+          report.seen.observed_at > earlier and is_healthy_and_recent(report, freshness)
+        }
+    }
+  }
+
+  // No trouble is forgotten, and none is made up.
+  claim if result.status() == :unknown { not reports.any(report => report.seen.power_out) }
+  claim if result.status() == :outage { reports.any(report => report.seen.power_out) }
+
+  var evidence = Evidence.new()
+  for index, next in reports {
+    invariant (evidence.last_trouble is not none)
+      == reports[..index].any(report => report.seen.power_out)
+    invariant every report in reports[..index] {
+      if report.seen.power_out {
+        evidence.last_trouble is some(last)
+          and last >= min(report.seen.observed_at, report.heard + 1h)
+      }
+    }
+
+    invariant if evidence.last_healthy is some(at) { shows_service(reports, at, freshness) }
+    invariant if evidence.cleared_at is some(at) {
+      shows_service(reports, at, freshness) and any report in reports {
+        report.seen.observed_at > at and is_healthy_and_recent(report, freshness)
+      }
+    }
+
+    evidence = evidence.after(next.seen, next.heard, freshness)
+  }
+
+  evidence
+}
