@@ -1,0 +1,65 @@
+// The combined notice, as it's sent to the publishing service.
+import json { Json }
+import ./region { Evidence, Observation, Status }
+
+pub data Notice {
+  // Greater for each new notice. The publishing service keeps only the greatest.
+  sequence: Int,
+  issued_at: Moment,
+  status: Status,
+  confirmed: Bool,
+  regions: List<Entry>,
+}
+
+pub Notice is Json
+
+pub data Entry { name: Text, status: Status, confirmed: Bool, as_of: Moment? }
+
+pub Entry is Json { writes_null = true }
+
+// What a region's feed said in one round. `seen` is none if it gave no answer by the deadline.
+pub data Answer { region: Text, seen: Observation? }
+
+// Describes a region, given evidence that already includes this round's answer.
+pub fn Entry.of(answer: Answer, evidence: Evidence, now: Moment, freshness: Duration) -> Entry {
+  claim result.name == answer.region and result.status == evidence.status()
+  claim result.confirmed
+    == (answer.seen is some(seen)
+      and region.is_recent(seen.observed_at, now, freshness)
+      and result.status == if seen.power_out { :outage } else { :in_service })
+
+  status = evidence.status()
+  confirmed = answer.seen is some(seen) and confirms(seen, status, now, freshness)
+  as_of = match status {
+    :unknown => none
+    :outage => evidence.last_trouble
+    :in_service => evidence.last_healthy
+  }
+
+  Entry { name: answer.region, status, confirmed, as_of }
+}
+
+fn confirms(seen: Observation, status: Status, now: Moment, freshness: Duration) -> Bool {
+  agrees = match status {
+    :unknown => false
+    :outage => seen.power_out
+    :in_service => not seen.power_out
+  }
+
+  agrees and region.is_recent(seen.observed_at, now, freshness)
+}
+
+pub fn Notice.of(sequence: Int, issued_at: Moment, take regions: List<Entry>) -> Notice {
+  // The headline never sounds better or surer than any one region.
+  claim (result.status == :in_service) == result.regions.all(entry => entry.status == :in_service)
+  claim (result.status == :outage) == result.regions.any(entry => entry.status == :outage)
+  claim result.confirmed == result.regions.all(entry => entry.confirmed)
+
+  confirmed = regions.all(entry => entry.confirmed)
+  Notice { sequence, issued_at, status: worst_status(regions), confirmed, regions }
+}
+
+fn worst_status(regions: [Entry]) -> Status {
+  if regions.any(entry => entry.status == :outage) { return :outage }
+  if regions.any(entry => entry.status == :unknown) { :unknown } else { :in_service }
+}

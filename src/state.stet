@@ -1,0 +1,75 @@
+// What the worker remembers from one round to the next, and how a round changes it.
+import ./notice { Answer, Entry, Notice }
+import ./region { Evidence }
+
+pub type State {
+  pub readonly last_sequence: Int = 0,
+  // A region stays here when it leaves the config, so a slip in that file forgets no outage.
+  regions: Map<Text, Evidence> = Map(),
+}
+
+pub fn State.new() -> State { State {} }
+
+pub fn State.evidence(self, region: Str) -> Evidence { @regions.get(region) else Evidence.new() }
+
+// Takes in a round's answers, which has one for each region, and returns the notice for them.
+pub fn State.close_round(edit self, answers: [Answer], now: Moment, freshness: Duration) -> Notice {
+  // Each notice has a greater number than the one before, whatever the clock does.
+  claim result.sequence == @last_sequence and @last_sequence > old @last_sequence
+
+  // Every region is listed, with the status that its evidence gives.
+  claim result.regions.size == answers.size
+  claim every i, answer in answers {
+    result.regions[i].name == answer.region
+      and result.regions[i].status == @evidence(answer.region).status()
+      and if answer.seen is none { not result.regions[i].confirmed }
+  }
+
+  // A region that gave no answer keeps its last known status.
+  claim every name: Text {
+    if answers.all(answer => answer.region != name or answer.seen is none) {
+      @evidence(name) == (old self).evidence(name)
+    }
+  }
+
+  // A region that answered has that answer added to its evidence, and no other.
+  claim if has_distinct_regions(answers) {
+    every answer in answers {
+      if answer.seen is some(seen) {
+        @evidence(answer.region) == (old self).evidence(answer.region).after(seen, now, freshness)
+      }
+    }
+  }
+
+  for index, answer in answers {
+    invariant if has_distinct_regions(answers) {
+      every i, other in answers {
+        was = (old self).evidence(other.region)
+        @evidence(other.region)
+          == if i < index and other.seen is some(seen) {
+            was.after(seen, now, freshness)
+          } else {
+            was
+          }
+      }
+    }
+
+    @hear(answer, now, freshness)
+  }
+
+  // Following the clock lets a worker that has lost its state still outnumber its older notices.
+  @last_sequence = max(@last_sequence + 1, now.ms())
+  entries = answers.map(answer => Entry.of(answer, @evidence(answer.region), now, freshness))
+  Notice.of(@last_sequence, now, entries)
+}
+
+fn State.hear(edit self, answer: Answer, now: Moment, freshness: Duration) {
+  seen = answer.seen else return
+  @regions[answer.region] = @evidence(answer.region).after(seen, now, freshness)
+}
+
+spec fn has_distinct_regions(answers: [Answer]) -> Bool {
+  every i in 0..answers.size {
+    every j in 0..i { answers[i].region != answers[j].region }
+  }
+}

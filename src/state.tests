@@ -1,0 +1,69 @@
+import json
+import ./region { Observation }
+
+fn at(seconds: Int) -> Moment { Moment.from_seconds(1_800_000_000 + seconds) }
+
+fn out(region: Str, observed: Int) -> Answer {
+  Answer { region, seen: Observation { power_out: true, observed_at: at(observed) } }
+}
+
+fn on(region: Str, observed: Int) -> Answer {
+  Answer { region, seen: Observation { power_out: false, observed_at: at(observed) } }
+}
+
+fn missed(region: Str) -> Answer { Answer { region, seen: none } }
+
+// Returns the round's notice in brief, with ? after whatever is unconfirmed.
+fn State.round(edit self, seconds: Int, answers: [Answer]) -> Text {
+  issued = @close_round(answers, at(seconds), 5m)
+  entries = issued.regions.map(entry => "{entry.name} {entry.status.name}{mark(entry.confirmed)}")
+  "{issued.status.name}{mark(issued.confirmed)}: {entries.join(", ")}"
+}
+
+fn mark(confirmed: Bool) -> Str {
+  if confirmed { "" } else { "?" }
+}
+
+test "each region goes by its own reports, and the headline by the worst" {
+  var state = State.new()
+  expect state.round(0, [on("a", 0), on("b", 0)]) == "unknown?: a unknown?, b unknown?"
+  expect state.round(30, [on("a", 30), missed("b")]) == "unknown?: a in_service, b unknown?"
+  expect state.round(60, [on("a", 60), out("b", 60)]) == "outage: a in_service, b outage"
+  expect state.round(90, [on("a", 60), on("b", 90)]) == "outage?: a in_service, b outage?"
+  expect state.round(120, [on("a", 60), on("b", 120)]) == "in_service: a in_service, b in_service"
+}
+
+test "a missing or stale answer leaves the last known status, unconfirmed" {
+  var state = State.new()
+  _ = state.round(0, [on("a", 0), out("b", 0)])
+  _ = state.round(30, [on("a", 30), out("b", 30)])
+  expect state.round(60, [missed("a"), missed("b")]) == "outage?: a in_service?, b outage?"
+  expect state.round(331, [on("a", 30), out("b", 30)]) == "outage?: a in_service?, b outage?"
+}
+
+test "a region that's left out for a while still has its outage" {
+  var state = State.new()
+  _ = state.round(0, [out("a", 0)])
+  _ = state.round(30, [missed("b")])
+  expect state.round(60, [missed("a")]) == "outage?: a outage?"
+}
+
+test "sequence numbers follow the clock, but never go back with it" {
+  var state = State.new()
+  expect state.close_round([missed("a")], at(60), 5m).sequence == 1_800_000_060_000
+  expect state.close_round([missed("a")], at(0), 5m).sequence == 1_800_000_060_001
+}
+
+test "a notice as JSON" {
+  var state = State.new()
+  _ = state.round(0, [on("b", 0)])
+  issued = state.close_round([out("a", 10), on("b", 20), missed("c")], at(30), 5m)
+  expect json.encode(issued)
+    == [
+      `{"sequence":1800000030000,"issued_at":"2027-01-15T08:00:30.000Z",`,
+      `"status":"outage","confirmed":false,"regions":[`,
+      `{"name":"a","status":"outage","confirmed":true,"as_of":"2027-01-15T08:00:10.000Z"},`,
+      `{"name":"b","status":"in_service","confirmed":true,"as_of":"2027-01-15T08:00:20.000Z"},`,
+      `{"name":"c","status":"unknown","confirmed":false,"as_of":null}]}`,
+    ].join("")
+}
