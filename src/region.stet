@@ -1,4 +1,5 @@
 // The rule that decides whether one region has power, from what its feed has reported.
+import json { Json }
 
 // How far a feed's clock may run ahead of ours before its observations stop being recent.
 const max_clock_skew = 10s
@@ -11,7 +12,7 @@ const max_trouble_lead = 1h
 pub type Status = unknown | outage | in_service
 
 // Two observations of a region are the same one if they say the same about the same moment.
-pub data Observation { power_out: Bool, observed_at: Moment }
+pub data Observation is Json { power_out: Bool, observed_at: Moment }
 
 pub fn is_recent(observed_at: Moment, now: Moment, freshness: Duration) -> Bool {
   claim result == (-10_000_000 <= now.micros() - observed_at.micros() <= freshness.micros())

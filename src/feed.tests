@@ -1,0 +1,44 @@
+import error
+import time
+
+const outage = `{"power_out": true, "observed_at": "2027-03-01T10:00:00+01:00", "crews": 4}`
+
+fn ask_north() -> Observation { Feed.new("north", "https://north.example/status").ask(10s) }
+
+test "an observation is read, whatever its time zone and other fields" {
+  var http = web.FakeHttp { replies: [web.reply(200, outage)] }
+  with Http = edit http {
+    seen = ask_north()
+    expect seen.power_out and seen.observed_at == time.parse("2027-03-01T09:00:00Z")
+  }
+}
+
+test "a failure of any kind is retried, and is never taken for good service" {
+  failure = each(
+    web.reply(500),
+    web.reply(404, `{"power_out": false, "observed_at": "2027-03-01T09:00:00Z"}`),
+    web.reply(200, "<html>"),
+    web.reply(200, `{"observed_at": "2027-03-01T09:00:00Z"}`),
+    web.reply(200, `{"power_out": null, "observed_at": "2027-03-01T09:00:00Z"}`),
+    web.reply(200, `{"power_out": false}`),
+    web.reply(200, `{"power_out": false, "observed_at": "2027-03-01T09:00:00"}`),
+    web.SendResult.timed_out,
+  )
+  var http = web.FakeHttp { replies: [failure, failure, web.reply(200, outage)] }
+  with Http = edit http { expect ask_north().power_out }
+  expect http.sent.size == 3
+}
+
+test "retries slow down, and go on until the deadline" {
+  var http = web.FakeHttp {}
+  started = Clock.monotonic()
+  with Http = edit http { expect ask_north() fails error.Error { cause: :missing, .. } }
+  expect 8s <= Clock.monotonic() - started <= 10s
+  expect 7 <= http.sent.size <= 13
+}
+
+test "a feed that asks for a wait past the deadline is left alone" {
+  var http = web.FakeHttp { replies: [web.reply(429, "", [("retry-after", "60")])] }
+  with Http = edit http { expect ask_north() fails error.Error { .. } }
+  expect http.sent.size == 1
+}
