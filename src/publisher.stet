@@ -1,0 +1,29 @@
+// The publishing service. It takes a notice by PUT, and shows it unless it already has one with a
+// greater sequence number, which it refuses with 409. Only the service can enforce that order,
+// since a request that we've given up on may still reach it later.
+import json
+import web
+import ./notice { Notice }
+
+pub type Publisher { api: web.Client }
+
+pub fn Publisher.from_env() -> Publisher {
+  Publisher { api: web.from_env(url: "PUBLISHER_URL", bearer: "PUBLISHER_TOKEN") }
+}
+
+// Sends the notice, and sends the very same bytes again after each failure that may pass, until
+// `deadline`. Fails unless the service says that it has the notice.
+pub fn Publisher.publish(self, issued: Notice, deadline: Duration) {
+  retry = web.Retry {
+    max_attempts: Int.max_value(),
+    statuses: [408, 429, 500, 502, 503, 504],
+    first_delay: 250ms,
+    max_delay: 2s,
+    time_limit: deadline,
+    budget: false,
+  }
+
+  api = web.Client { ..@api, timeout: deadline, retry }
+  body = json.encode(issued)
+  _ = api.request("/", web.Request { method: "PUT", body: :json(body) })
+}
