@@ -1,0 +1,42 @@
+// The command line, and the file that lists the regions.
+import cli
+import json { Json }
+import settings
+import system { Setting }
+import ./feed { Feed }
+
+// Keeps one public outage notice current. PUBLISHER_URL and PUBLISHER_TOKEN say where it goes.
+pub data Options {
+  regions: cli.File,         // a JSON list of each region's name and feed
+  interval: Duration = 30s,  // the time from the start of one round to the next
+  deadline: Duration = 10s,  // how long the feeds have to answer, and then the publisher
+  freshness: Duration = 5m,  // how long an observation counts as recent
+}
+  where deadline > 0s, "--deadline has to be above zero",
+    interval >= deadline * 2, "--interval has to be at least twice --deadline",
+    freshness >= interval * 2, "--freshness has to be at least twice --interval"
+
+pub Options is cli.Cli { regions as "REGIONS" }
+
+data Region is Json { name: Name, feed: Setting }
+type Name = Text where not it.is_blank(), "can't be blank"
+
+// Reads the regions file that the command line names. Each feed is for a different region.
+pub fn load_feeds() -> List<Feed> {
+  regions =
+    settings.load(() => settings.read_json<List<Region>>(cli.given<Options>().regions.path()))
+  if regions.is_empty() { fail settings.invalid("REGIONS", "there are no regions") }
+
+  var names = Set<Text>(), feeds = List<Feed>()
+  for region in regions {
+    name = region.name
+    if not names.add(name) { fail settings.invalid("REGIONS", "{name} is listed twice") }
+    url = settings.parse_url(region.feed)
+      else fail settings.invalid("REGIONS", "the feed of {name} isn't an http or https URL")
+    feeds.push(Feed.new(name, url) catch e {
+      fail settings.invalid("REGIONS", "the feed of {name} can't be used: {e}")
+    })
+  }
+
+  feeds
+}

@@ -1,0 +1,212 @@
+// These tests run the real main against fake services, on a simulated network and clock.
+import json
+import server/scenarios {
+  FakeResponse, HostProcess, PeerRequest, Peers, peer_address, run_command, set_peer, start_command,
+  wait, write_file,
+}
+import ./notice { Notice }
+import ./region { Observation }
+
+with scenarios
+
+// ## The fake services
+
+// What a feed reports. `out` and `on` are observed at the moment that it's asked.
+type Reading = out | on | stuck(Observation)
+
+shared type Services {
+  readings: Map<Text, Reading> = Map.of_pairs([("north", :out), ("south", :on)]),
+  // Every notice that reached the publisher, in order of arrival, and the one that it shows.
+  received: List<Notice> = [],
+  shown: Notice? = none,
+}
+
+Services is Peers {
+  fn respond(edit self, request: PeerRequest) -> FakeResponse {
+    if request.peer == "publisher" { @take_notice(request) } else { @report(request) }
+  }
+}
+
+fn Services.report(self, request: PeerRequest) -> FakeResponse {
+  expect request.route == ["GET", "status"] and request.header("authorization") is none
+  seen = match @readings.get(request.peer) else panic("every feed has a reading") {
+    :out => Observation { power_out: true, observed_at: request.at }
+    :on => Observation { power_out: false, observed_at: request.at }
+    :stuck(observation) => observation
+  }
+
+  FakeResponse { body: json.encode(seen) }
+}
+
+fn Services.take_notice(edit self, request: PeerRequest) -> FakeResponse {
+  expect request.route == ["PUT", "notice"]
+  expect request.header("authorization") == "Bearer placeholder-token"
+  sent = json.try_decode<Notice>(request.body) else panic("a notice can be read")
+
+  // Ordering by number only works if a number always stands for the same notice.
+  expect @received.all(other => other.sequence != sent.sequence or other == sent)
+  @received.push(sent)
+
+  if @shown is some(shown) and shown.sequence > sent.sequence {
+    return FakeResponse { status: 409 }
+  }
+
+  @shown = sent
+  FakeResponse { status: 204 }
+}
+
+fn Services.set_reading(edit self, region: Str, reading: Reading) { @readings[region] = reading }
+
+with Peers = Services {}
+
+// ## Running the worker
+
+fn with_services(story: fn()) {
+  variables: [Str] = [
+    "PUBLISHER_URL={peer_address("publisher")}/notice",
+    "PUBLISHER_TOKEN=placeholder-token",
+  ]
+  regions = ["north", "south"].map(name => {
+    json.object().put("name", name).put("feed", "{peer_address(name)}/status").finish()
+  })
+
+  file = "[{regions.join(",")}]"
+  scenarios.run(main, autostart: false, settings: variables, files: [("regions.json", file)], story)
+}
+
+const arguments = "regions.json"
+
+// Returns once the first round is over, halfway to the second. So does each `wait(30s)` after it.
+fn start_worker() -> HostProcess {
+  worker = start_command(arguments)
+  wait(15s)
+  worker
+}
+
+// The public notice in brief, with ? after each region that's unconfirmed.
+fn shown() -> Text {
+  current = Peers.shown else return "nothing"
+  current.regions
+    .map(entry => "{entry.name} {entry.status.name}{if entry.confirmed { "" } else { "?" }}")
+    .join(", ")
+}
+
+fn after_next_round() -> Text {
+  wait(30s)
+  shown()
+}
+
+// ## Rounds
+
+test "a storm comes and goes" {
+  with_services(() => {
+    _ = start_worker()
+    expect shown() == "north outage, south unknown?"
+    expect after_next_round() == "north outage, south in_service"
+
+    Peers.set_reading("north", :on)
+    expect after_next_round() == "north outage?, south in_service"
+    Peers.set_reading("north", :out)
+    expect after_next_round() == "north outage, south in_service"
+    Peers.set_reading("north", :on)
+    expect after_next_round() == "north outage?, south in_service"
+    expect after_next_round() == "north in_service, south in_service"
+    expect Peers.received.size == 6
+  })
+}
+
+test "a feed that repeats one healthy observation never clears its outage" {
+  with_services(() => {
+    _ = start_worker()
+    Peers.set_reading("north", :stuck(Observation { power_out: false, observed_at: Clock.now() }))
+    for _ in 0..15 {
+      expect after_next_round() == "north outage?, south in_service"
+    }
+  })
+}
+
+test "a feed that hangs or fails keeps its last status, and the notice goes out on time" {
+  with_services(() => {
+    _ = start_worker()
+    set_peer("north", each(:stall, :down, :drop, :status(500), :slow(11s)))
+    set_peer("south", :slow(9s))
+    wait(25.5s)  // This is half a second past the second round's deadline.
+    expect shown() == "north outage?, south in_service"
+
+    set_peer("north", :ok)
+    expect after_next_round() == "north outage, south in_service"
+  })
+}
+
+test "a feed that recovers before the deadline is confirmed in that round" {
+  with_services(() => {
+    set_peer("north", each(:down, :status(503)))
+    _ = start_command(arguments)
+    wait(5s)
+    set_peer("north", :ok)
+    wait(5s)
+    expect shown() == "north outage, south unknown?"
+  })
+}
+
+// ## Publishing
+
+test "polling goes on while the publisher is away" {
+  with_services(() => {
+    set_peer("publisher", each(:stall, :down, :status(401)))
+    worker = start_worker()
+    expect after_next_round() == "nothing"
+    expect worker.stderr().contains("may not have been published")
+
+    set_peer("publisher", :ok)
+    expect after_next_round() == "north outage, south in_service"
+  })
+}
+
+test "retries that arrive after a newer notice don't replace it" {
+  with_services(() => {
+    set_peer("publisher", :late(40s))
+    _ = start_worker()
+    set_peer("publisher", :ok)
+    wait(40s)
+
+    last = Peers.received.last() else panic("notices arrived")
+    expect last.sequence < Peers.received[0].sequence
+    expect shown() == "north outage, south in_service"
+  })
+}
+
+// ## Starting
+
+test "a bad setting is refused before any call" {
+  (option, message) = each(
+    ("--deadline 0s", "above zero"),
+    ("--deadline 16s", "twice --deadline"),
+    ("--freshness 59s", "twice --interval"),
+    ("PUBLISHER_URL=nowhere", "PUBLISHER_URL"),
+  )
+  with_services(() => {
+    run = run_command(
+      if option.starts_with("--") { "{arguments} {option}" } else { "{option} {arguments}" }
+    )
+    expect run.exit_code == 2 and run.stderr.contains(message) and Peers.received.is_empty()
+  })
+}
+
+test "a bad list of regions is refused" {
+  (regions, message) = each(
+    (`[]`, "no regions"),
+    (`[{"name": "a"}]`, "feed"),
+    (`[{"name": " ", "feed": "https://a.example"}]`, "blank"),
+    (`[{"name": "a", "feed": "ftp://a.example"}]`, "isn't an http"),
+    (
+      `[{"name": "a", "feed": "https://a.example"}, {"name": "a", "feed": "https://b.example"}]`,
+      "twice",
+    ),
+  )
+  with_services(() => {
+    write_file("regions.json", regions)
+    run = run_command(arguments)
+    expect run.exit_code == 2 and run.stderr.contains(message)
+  })
+}

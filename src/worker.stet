@@ -1,0 +1,48 @@
+// The rounds: ask every feed, decide, and publish.
+import tasks
+import ./feed { Feed }
+import ./notice { Answer, Notice }
+import ./publisher { Publisher }
+import ./state { State }
+
+pub data Worker {
+  feeds: List<Feed>,
+  publisher: Publisher,
+  interval: Duration,
+  deadline: Duration,
+  freshness: Duration,
+}
+
+// Runs a round in each interval, until it's canceled. Rounds never overlap.
+pub fn Worker.run(self, edit state: State) {
+  loop {
+    next_round = Clock.monotonic() + @interval
+    @run_round(edit state)
+    if tasks.sleep(max(next_round - Clock.monotonic(), 0s)) is not :woke { return }
+  }
+}
+
+fn Worker.run_round(self, edit state: State) {
+  answers = tasks.map(@feeds, feed => @ask(feed))
+  issued = state.close_round(answers, Clock.now(), @freshness)
+  @publish(issued)
+}
+
+fn Worker.ask(self, feed: Feed) -> Answer {
+  seen = feed.ask(@deadline) catch e {
+    Log.line("no answer from {feed.region}: {e}")
+    return Answer { region: feed.region, seen: none }
+  }
+
+  Answer { region: feed.region, seen }
+}
+
+// A notice that doesn't get through is dropped, since the next round has a newer one.
+fn Worker.publish(self, issued: Notice) {
+  @publisher.publish(issued, @deadline) catch e {
+    return Log.line("notice {issued.sequence} may not have been published: {e}")
+  }
+
+  unconfirmed = issued.regions.count(entry => not entry.confirmed)
+  Log.line("published notice {issued.sequence}: {issued.status.name}, {unconfirmed} unconfirmed")
+}
