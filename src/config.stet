@@ -8,6 +8,7 @@ import ./feed { Feed }
 // Keeps one public outage notice current. PUBLISHER_URL and PUBLISHER_TOKEN say where it goes.
 pub data Options {
   regions: cli.File,         // a JSON list of each region's name and feed
+  state: cli.File,           // a folder for what has to outlast a restart
   interval: Duration = 30s,  // the time from the start of one round to the next
   deadline: Duration = 10s,  // how long the feeds have to answer, and then the publisher
   freshness: Duration = 5m,  // how long an observation counts as recent
@@ -16,7 +17,7 @@ pub data Options {
     interval >= deadline * 2, "--interval has to be at least twice --deadline",
     freshness >= interval * 2, "--freshness has to be at least twice --interval"
 
-pub Options is cli.Cli { regions as "REGIONS" }
+pub Options is cli.Cli { regions as "REGIONS", state as "STATE" }
 
 data Region is Json { name: Name, feed: Setting }
 type Name = Text where not it.is_blank(), "can't be blank"

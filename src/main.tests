@@ -2,7 +2,7 @@
 import json
 import server/scenarios {
   FakeResponse, HostProcess, PeerRequest, Peers, peer_address, run_command, set_peer, start_command,
-  wait, write_file,
+  wait, write_file, power_loss, read_file, remove_file, set_disk_fault, move_clock,
 }
 import ./notice { Notice }
 import ./region { Observation }
@@ -74,7 +74,7 @@ fn with_services(story: fn()) {
   scenarios.run(main, autostart: false, settings: variables, files: [("regions.json", file)], story)
 }
 
-const arguments = "regions.json"
+const arguments = "regions.json saved"
 
 // Returns once the first round is over, halfway to the second. So does each `wait(30s)` after it.
 fn start_worker() -> HostProcess {
@@ -173,6 +173,85 @@ test "retries that arrive after a newer notice don't replace it" {
     last = Peers.received.last() else panic("notices arrived")
     expect last.sequence < Peers.received[0].sequence
     expect shown() == "north outage, south in_service"
+  })
+}
+
+// ## Restarting
+
+test "after a power cut, old good service still doesn't clear an outage" {
+  with_services(() => {
+    before_trouble = Clock.now() - 1m
+    _ = start_worker()
+    power_loss()
+
+    Peers.set_reading("north", :stuck(Observation {
+      power_out: false,
+      observed_at: before_trouble,
+    }))
+
+    _ = start_worker()
+    expect shown() == "north outage?, south in_service"
+    Peers.set_reading("north", :stuck(Observation {
+      power_out: false,
+      observed_at: before_trouble + 1s,
+    }))
+
+    expect after_next_round() == "north outage?, south in_service"
+  })
+}
+
+test "a restart with the clock set back still numbers its notices upward" {
+  with_services(() => {
+    start_worker().signal(:kill)
+    move_clock(-1h)
+    _ = start_worker()
+    expect Peers.received.size == 2 and Peers.received[1].sequence > Peers.received[0].sequence
+  })
+}
+
+test "a worker that has lost its state can publish, and claims no good service" {
+  with_services(() => {
+    start_worker().signal(:kill)
+    remove_file("saved/state")
+    Peers.set_reading("north", :on)
+    _ = start_worker()
+    expect shown() == "north unknown?, south unknown?"
+  })
+}
+
+test "nothing is published while the state can't be saved, and trouble isn't forgotten" {
+  with_services(() => {
+    Peers.set_reading("north", :on)
+    worker = start_worker()
+    set_disk_fault(:full)
+    Peers.set_reading("north", :out)
+    wait(30s)
+    expect Peers.received.size == 1 and worker.stderr().contains("can't save the state")
+
+    set_disk_fault(:ok)
+    Peers.set_reading("north", :on)
+    expect after_next_round() == "north outage?, south in_service"
+  })
+}
+
+test "a damaged state is reported, and left as it is" {
+  damaged = each("", "not a state")
+  with_services(() => {
+    start_worker().signal(:kill)
+    write_file("saved/state", damaged)
+    run = run_command(arguments)
+    expect run.exit_code == 1 and run.stderr.contains("damaged")
+    expect read_file("saved/state") == damaged
+  })
+}
+
+test "of two workers that start at once on one folder, only one runs" {
+  with_services(() => {
+    workers = [start_command(arguments), start_command(arguments)]
+    wait(15s)
+    refused = workers.filter(worker => worker.exit_code() is not none)
+    expect refused.size == 1 and refused[0].exit_code() == 1
+    expect refused[0].stderr().contains("another worker") and Peers.received.size == 1
   })
 }
 

@@ -1,4 +1,5 @@
 // The rule that decides whether one region has power, from what its feed has reported.
+import bytes { Bytes }
 import json { Json }
 
 // How far a feed's clock may run ahead of ours before its observations stop being recent.
@@ -30,6 +31,8 @@ pub type Evidence {
 }
   claim if @last_healthy is some(healthy) and @last_trouble is some(trouble) { healthy > trouble }
   claim if @cleared_at is some(cleared) and @last_trouble is some(trouble) { cleared > trouble }
+
+pub Evidence is Bytes
 
 pub fn Evidence.new() -> Evidence { Evidence {} }
 

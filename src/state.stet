@@ -1,4 +1,5 @@
 // What the worker remembers from one round to the next, and how a round changes it.
+import bytes { Bytes }
 import ./notice { Answer, Entry, Notice }
 import ./region { Evidence }
 
@@ -7,6 +8,8 @@ pub type State {
   // A region stays here when it leaves the config, so a slip in that file forgets no outage.
   regions: Map<Text, Evidence> = Map(),
 }
+
+pub State is Bytes { is_saved = true }
 
 pub fn State.new() -> State { State {} }
 

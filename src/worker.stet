@@ -1,9 +1,10 @@
-// The rounds: ask every feed, decide, and publish.
+// The rounds: ask every feed, decide, save, and publish.
 import tasks
 import ./feed { Feed }
 import ./notice { Answer, Notice }
 import ./publisher { Publisher }
 import ./state { State }
+import ./state_folder { StateFolder }
 
 pub data Worker {
   feeds: List<Feed>,
@@ -14,17 +15,26 @@ pub data Worker {
 }
 
 // Runs a round in each interval, until it's canceled. Rounds never overlap.
-pub fn Worker.run(self, edit state: State) {
+pub fn Worker.run(self, folder: StateFolder, edit state: State) {
   loop {
     next_round = Clock.monotonic() + @interval
-    @run_round(edit state)
+    @run_round(folder, edit state)
     if tasks.sleep(max(next_round - Clock.monotonic(), 0s)) is not :woke { return }
   }
 }
 
-fn Worker.run_round(self, edit state: State) {
+fn Worker.run_round(self, folder: StateFolder, edit state: State) {
+  // A notice goes out only once the state behind it has been saved. Otherwise a restart could take
+  // back a published outage, or use a number twice.
+  claim before Publisher.publish(_, _, _) { StateFolder.save returned _ }
+  claim before State.close_round(_, _, _, _) { StateFolder.save never called }
+
   answers = tasks.map(@feeds, feed => @ask(feed))
   issued = state.close_round(answers, Clock.now(), @freshness)
+  folder.save(state) catch e {
+    return Log.line("can't save the state, so nothing is published: {e}")
+  }
+
   @publish(issued)
 }
 

@@ -1,0 +1,32 @@
+// The folder that keeps the state between runs, so that a restart forgets no outage.
+import bytes
+import error
+import io
+import ./state { State }
+
+// Only one worker has a folder open at a time, since two would overwrite each other's evidence.
+pub type StateFolder { file: Path, lock: io.Lock }
+
+pub fn StateFolder.open(folder: Path) -> StateFolder {
+  io.make_folders(folder)
+  lock = io.lock("{folder}/", wait: 0s) catch io.Error { reason: :busy, .. } {
+    fail error.other("another worker is using the state folder")
+  }
+
+  StateFolder { file: "{folder}/state", lock }
+}
+
+pub fn StateFolder.load(self) -> State {
+  saved = io.read(@file) catch io.Error { reason: :missing, .. } { return State.new() }
+  bytes.try_decode<State>(saved) else fail error.other("the saved state is damaged")
+}
+
+pub fn StateFolder.save(self, state: State) {
+  claim if succeeds { io.save returned _ }
+
+  io.save(@file, bytes.encode(state))
+}
+
+// A restart gets back exactly what was saved. If a time were rounded, the same observation could
+// count a second time.
+claim every state: State { bytes.try_decode<State>(bytes.encode(state)) == state }
