@@ -4,10 +4,14 @@
 import cli
 import client
 import io
+import sockets
 import ./config { Options }
 import ./publisher { Publisher }
 import ./state_folder { StateFolder }
 import ./worker { Worker }
+
+// After a signal only a save is left to do. If the disk hangs, the signal ends the program.
+const stop_grace = 3s
 
 fn configure(options: Options) -> Worker {
   Worker {
@@ -29,6 +33,9 @@ fn main() -> u8 {
   var state = folder.load() catch e { return io.report(1, "outage-notice: {e}") }
 
   // The worker logs a failure once for each round, and the client would log every attempt.
-  with Http = client.new_pool(quiet: true) { worker.run(folder, edit state) }
+  with Http = client.new_pool(quiet: true) {
+    _ = sockets.until_signal([:term, :int], stop_grace, () => worker.run(folder, edit state))
+  }
+
   0
 }

@@ -1,8 +1,10 @@
 // These tests run the real main against fake services, on a simulated network and clock.
 import json
+import unix
 import server/scenarios {
-  FakeResponse, HostProcess, PeerRequest, Peers, peer_address, run_command, set_peer, start_command,
-  wait, write_file, power_loss, read_file, remove_file, set_disk_fault, move_clock,
+  FakeResponse, HostProcess, PeerRequest, PeerResponse, Peers, checkpoint, peer_address,
+  run_command, set_peer, start_command, wait, write_file, power_loss, read_file, remove_file,
+  set_disk_fault, move_clock,
 }
 import ./notice { Notice }
 import ./region { Observation }
@@ -173,6 +175,43 @@ test "retries that arrive after a newer notice don't replace it" {
     last = Peers.received.last() else panic("notices arrived")
     expect last.sequence < Peers.received[0].sequence
     expect shown() == "north outage, south in_service"
+  })
+}
+
+// ## Stopping
+
+test "a signal stops the worker at once, whatever it's waiting for" {
+  signal = each(unix.SignalKind.term, unix.SignalKind.int)
+  (peer, response) = each(
+    ("north", PeerResponse.ok),
+    ("north", PeerResponse.stall),
+    ("north", PeerResponse.status(503)),
+    ("publisher", PeerResponse.stall),
+    ("publisher", PeerResponse.status(503)),
+  )
+  with_services(() => {
+    set_peer(peer, response)
+    worker = start_command(arguments)
+    wait(2s)
+
+    since = checkpoint()
+    worker.signal(signal)
+    expect worker.wait_for_exit(200ms) == 0
+    expect since.outgoing_calls("").is_empty()
+  })
+}
+
+test "a round that's stopped isn't published, but its trouble is remembered" {
+  with_services(() => {
+    set_peer("south", :stall)
+    worker = start_command(arguments)
+    wait(2s)
+    worker.signal(:term)
+    expect worker.wait_for_exit(200ms) == 0 and shown() == "nothing"
+
+    set_peer("north", :down)
+    _ = start_worker()
+    expect shown() == "north outage?, south unknown?"
   })
 }
 

@@ -31,16 +31,18 @@ fn Worker.run_round(self, folder: StateFolder, edit state: State) {
 
   answers = tasks.map(@feeds, feed => @ask(feed))
   issued = state.close_round(answers, Clock.now(), @freshness)
-  folder.save(state) catch e {
+
+  // If we're stopping, trouble that was heard in this round still has to be remembered.
+  as_cleanup(() => folder.save(state)) catch e {
     return Log.line("can't save the state, so nothing is published: {e}")
   }
 
-  @publish(issued)
+  if not tasks.is_canceled() { @publish(issued) }
 }
 
 fn Worker.ask(self, feed: Feed) -> Answer {
   seen = feed.ask(@deadline) catch e {
-    Log.line("no answer from {feed.region}: {e}")
+    if not tasks.is_canceled() { Log.line("no answer from {feed.region}: {e}") }
     return Answer { region: feed.region, seen: none }
   }
 
