@@ -294,6 +294,48 @@ test "of two workers that start at once on one folder, only one runs" {
   })
 }
 
+// ## Faults
+
+// The feed reports trouble, and from then on only good service from just before it, as a replica
+// that has fallen behind would. Meanwhile the worker is killed and started again.
+fn play_lagging_feed(running: HostProcess) {
+  trouble_at = Clock.now()
+  Peers.set_reading("north", :stuck(Observation { power_out: true, observed_at: trouble_at }))
+  wait(30s)
+  running.signal(:kill)
+
+  for age in [2s, 1s] {
+    earlier = Observation { power_out: false, observed_at: trouble_at - age }
+    Peers.set_reading("north", :stuck(earlier))
+    worker = start_worker()
+    wait(30s)
+    worker.signal(:kill)
+  }
+}
+
+test "whatever fails, old good service never takes back a published outage" {
+  set_time_limit(120s)
+  with_services(() => {
+    Peers.set_reading("north", :on)
+    first = start_worker()
+    expect after_next_round() == "north in_service, south in_service"
+
+    simulate(() => play_lagging_feed(first))
+
+    last = start_worker()
+    _ = after_next_round()
+    expect last.exit_code() is none
+
+    north = Peers.received.sorted_by(sent => sent.sequence).map(sent => sent.regions[0].status)
+    if north.find(:outage) is some(began) { expect north[began..].all(status => status == :outage) }
+
+    // Once the faults are over, the notice is current again.
+    Peers.set_reading("north", :on)
+    wait(60s)
+    expect shown() == "north in_service, south in_service"
+  })
+}
+
 // ## Starting
 
 test "a bad setting is refused before any call" {
