@@ -127,6 +127,17 @@ test "a feed that repeats one healthy observation never clears its outage" {
   })
 }
 
+test "a feed with a wrong date is unconfirmed, and the log says why" {
+  offset = each(-6m, 1m)
+  with_services(() => {
+    misdated = Observation { power_out: true, observed_at: Clock.now() + offset }
+    Peers.set_reading("north", :stuck(misdated))
+    worker = start_worker()
+    expect shown() == "north outage?, south unknown?"
+    expect worker.stderr().contains("the report from north is stale or in the future")
+  })
+}
+
 test "a feed that hangs or fails keeps its last status, and the notice goes out on time" {
   with_services(() => {
     _ = start_worker()

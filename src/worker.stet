@@ -3,6 +3,7 @@ import tasks
 import ./feed { Feed }
 import ./notice { Answer, Notice }
 import ./publisher { Publisher }
+import ./region
 import ./state { State }
 import ./state_folder { StateFolder }
 
@@ -44,6 +45,10 @@ fn Worker.ask(self, feed: Feed) -> Answer {
   seen = feed.ask(@deadline) catch e {
     if not tasks.is_canceled() { Log.line("no answer from {feed.region}: {e}") }
     return Answer { region: feed.region, seen: none }
+  }
+
+  if not region.is_recent(seen.observed_at, Clock.now(), @freshness) {
+    Log.line("the report from {feed.region} is stale or in the future: {seen.observed_at}")
   }
 
   Answer { region: feed.region, seen }
