@@ -1,6 +1,8 @@
 // outage-notice REGIONS STATE
 //
 // Polls each region's outage feed, and keeps one combined notice current at a publishing service.
+must only panic explicitly
+
 import cli
 import client
 import io

@@ -55,6 +55,15 @@ pub fn Evidence.after(self, seen: Observation, now: Moment, freshness: Duration)
           or @last_trouble is some(trouble) and seen.observed_at > trouble))
   }
 
+  // A healthy observation that counts isn't thrown away, so restoration is always within reach.
+  claim if not seen.power_out
+      and is_recent(seen.observed_at, now, freshness)
+      and (@last_trouble is none or @last_trouble is some(trouble) and seen.observed_at > trouble) {
+    result.last_healthy is some(kept)
+      and kept >= seen.observed_at
+      and is_recent(kept, now, freshness)
+  }
+
   // New trouble starts the count over, unless two later observations have already cleared it.
   claim if seen.power_out and result.last_trouble != @last_trouble {
     result.status() == :outage and result.last_healthy is none

@@ -60,8 +60,10 @@ pub fn State.close_round(edit self, answers: [Answer], now: Moment, freshness: D
     @hear(answer, now, freshness)
   }
 
+  next = @last_sequence.checked_add(1) else panic("sequence numbers stay far below 2^63")
+
   // Following the clock lets a worker that has lost its state still outnumber its older notices.
-  @last_sequence = max(@last_sequence + 1, now.ms())
+  @last_sequence = max(next, now.ms())
   entries = answers.map(answer => Entry.of(answer, @evidence(answer.region), now, freshness))
   Notice.of(@last_sequence, now, entries)
 }
