@@ -23,3 +23,26 @@ The spec is silent on these. Each says what the worker does until the owner deci
 4. A hung feed never holds the notice past the deadline, or keeps another feed from being heard.
 5. A retried publication never replaces a newer one.
 6. When told to stop, the worker cancels its calls and exits promptly.
+
+## Other rules
+- Trouble is new if its date is later than the last trouble's. Fetching the same or older trouble
+  again doesn't start the count over.
+- New trouble is an outage however stale it is, unless the region is in service and both of its
+  latest confirmations are later. Good service from the same moment as trouble doesn't count.
+- Observations are judged to be recent when the round closes. A status that was reached then doesn't
+  expire, and only becomes unconfirmed, even if the publisher first gets it in a later round.
+- For trouble that's dated over an hour ahead, `as_of` is an hour after it was last heard.
+- Any failure of a feed is retried, including a 4xx, a redirect and a body that can't be read or is
+  over 16 MiB. A stale observation is an answer, and isn't retried in that round.
+- A publication is retried after a 408, 429, 500, 502, 503, 504 or a broken connection. If it hasn't
+  got through by its deadline, it's dropped for the next round's notice.
+- Retries wait 250 ms at first, doubling up to 2 s, less some jitter, or longer if Retry-After asks.
+  A call that hangs is left open until the deadline, so that a slow service still gets through.
+- Every round publishes, even if nothing changed. A round that's stopped saves what it heard, and
+  publishes nothing. If that save hangs, the signal ends the worker after 3 seconds.
+- A notice's number is the time in milliseconds, or one more than the last if that's greater.
+- With an empty state folder, every region starts as `unknown`, even if the public notice showed an
+  outage. Removing the folder is also how to start again after a damaged state.
+- Regions are listed in the file's order, and remembered by their exact names, even while they're
+  left out of it. The file is read only at the start.
+- One worker runs for each notice. A second on the same state folder is refused.
