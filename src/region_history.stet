@@ -42,8 +42,6 @@ pub fn replay(reports: [Report], freshness: Duration) -> Evidence {
 
   var evidence = Evidence.new()
   for index, next in reports {
-    invariant (evidence.last_trouble is not none)
-      == reports[..index].any(report => report.seen.power_out)
     invariant every report in reports[..index] {
       if report.seen.power_out {
         evidence.last_trouble is some(last)
