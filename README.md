@@ -73,7 +73,7 @@ notice's own `status` is `outage` if any region's is, and otherwise `unknown` if
 ## What's proved
 - A region becomes `in_service` only by two healthy observations with different times, both recent
   at that moment. New trouble starts the count over.
-- After any reports in any order, a region that's `in_service` has two such observations that are
+- After any reports in any order, a region that's `in_service` has two healthy observations that are
   later than all the trouble it ever reported. Trouble that's dated over an hour ahead counts as an
   hour ahead. A region that has reported trouble never goes back to `unknown`.
 - A round's notice has an entry for each feed's result, with the status that those rules give. A
