@@ -1,6 +1,5 @@
 // A region's status feed, which answers a GET with {"power_out": true, "observed_at": "…"}.
 import backoff
-import tasks
 import web
 import ./region { Observation }
 
@@ -14,16 +13,14 @@ pub fn Feed.new(region: Str, url: Url) -> Feed {
   Feed { region, api: web.Client { site: web.site(url), timeout: forever } }
 }
 
-// Asks until the feed gives an observation, or else fails with the last error within `deadline`.
-// The client's own retries aren't used, since they wouldn't cover an answer that can't be read.
-pub fn Feed.ask(self, deadline: Duration) -> Observation {
+// Asks until the feed gives an observation, or else fails with the last error by the task's
+// deadline. The client's own retries wouldn't cover an answer that can't be read.
+pub fn Feed.ask(self) -> Observation {
   var retries = backoff.Backoff.new(Int.max_value(), first_retry_delay, max_retry_delay)
-  tasks.limit_waits(deadline, () => {
-    loop {
-      return @api.get_json<Observation>("/") catch e {
-        if retries.wait(at_least: e.wait()) { continue }
-        fail e
-      }
+  loop {
+    return @api.get_json<Observation>("/") catch e {
+      if retries.wait(at_least: e.wait()) { continue }
+      fail e
     }
-  })
+  }
 }

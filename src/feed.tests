@@ -1,9 +1,12 @@
 import error
+import tasks
 import time
 
 const outage = `{"power_out": true, "observed_at": "2027-03-01T10:00:00+01:00", "crews": 4}`
 
-fn ask_north() -> Observation { Feed.new("north", "https://north.example/status").ask(10s) }
+fn ask_north() -> Observation {
+  tasks.limit_waits(10s, () => Feed.new("north", "https://north.example/status").ask())
+}
 
 test "an observation is read, whatever its time zone and other fields" {
   var http = web.FakeHttp { replies: [web.reply(200, outage)] }

@@ -63,16 +63,21 @@ with Peers = Services {}
 
 // ## Running the worker
 
+// Each region has a name, and the name of the fake that's its feed.
+fn regions_file(regions: [(Text, Text)]) -> Text {
+  objects = regions.map(((name, peer)) => {
+    json.object().put("name", name).put("feed", "{peer_address(peer)}/status").finish()
+  })
+
+  "[{objects.join(",")}]"
+}
+
 fn with_services(story: fn()) {
   variables: [Str] = [
     "PUBLISHER_URL={peer_address("publisher")}/notice",
     "PUBLISHER_TOKEN=placeholder-token",
   ]
-  regions = ["north", "south"].map(name => {
-    json.object().put("name", name).put("feed", "{peer_address(name)}/status").finish()
-  })
-
-  file = "[{regions.join(",")}]"
+  file = regions_file([("north", "north"), ("south", "south")])
   scenarios.run(main, autostart: false, settings: variables, files: [("regions.json", file)], story)
 }
 
@@ -148,6 +153,21 @@ test "a feed that hangs or fails keeps its last status, and the notice goes out 
 
     set_peer("north", :ok)
     expect after_next_round() == "north outage, south in_service"
+  })
+}
+
+test "hundreds of hung feeds neither hold up the notice nor keep a later feed waiting" {
+  with_services(() => {
+    hung: List<(Text, Text)> = List.filled_by(200, number => ("hung {number}", "south"))
+    regions = hung + [("north", "north")]
+    write_file("regions.json", regions_file(regions))
+    set_peer("south", :stall)
+    set_peer("north", :slow(9s))
+    worker = start_command(arguments)
+    wait(10.5s)
+
+    expect shown() == hung.map(((name, _)) => "{name} unknown?, ").join("") + "north outage"
+    expect worker.stderr().count("no answer from") == hung.size
   })
 }
 

@@ -30,7 +30,7 @@ fn Worker.run_round(self, folder: StateFolder, edit state: State) {
   claim before Publisher.publish(_, _, _) { StateFolder.save returned _ }
   claim before State.close_round(_, _, _, _) { StateFolder.save never called }
 
-  answers = tasks.map(@feeds, feed => @ask(feed))
+  answers = @ask_all()
   issued = state.close_round(answers, Clock.now(), @freshness)
 
   // If we're stopping, trouble that was heard in this round still has to be remembered.
@@ -41,9 +41,18 @@ fn Worker.run_round(self, folder: StateFolder, edit state: State) {
   if not tasks.is_canceled() { @publish(issued) }
 }
 
+// The feeds share one deadline. With one each, the round would run over by as long as it takes to
+// start all the calls.
+fn Worker.ask_all(self) -> List<Answer> {
+  tasks.limit_waits(@deadline, () => tasks.map(@feeds, feed => @ask(feed)))
+}
+
 fn Worker.ask(self, feed: Feed) -> Answer {
-  seen = feed.ask(@deadline) catch e {
-    if not tasks.is_canceled() { Log.line("no answer from {feed.region}: {e}") }
+  seen = feed.ask() catch e {
+    if tasks.cancel_reason() is none | some(:timed_out) {
+      Log.line("no answer from {feed.region}: {e}")
+    }
+
     return Answer { region: feed.region, seen: none }
   }
 
