@@ -40,6 +40,8 @@ The spec is silent on these. Each says what the worker does until the owner deci
   A call that hangs is left open until the deadline, so that a slow service still gets through.
 - Every round publishes, even if nothing changed. A round that's stopped saves what it heard, and
   publishes nothing. If that save hangs, the signal ends the worker after 3 seconds.
+- A round's missing and stale reports are logged after its notice is sent, so that a slow log can't
+  delay it. A log that nobody reads does hold up the next round, once its pipe is full.
 - A notice's number is the time in milliseconds, or one more than the last if that's greater.
 - With an empty state folder, every region starts as `unknown`, even if the public notice showed an
   outage. Removing the folder is also how to start again after a damaged state.

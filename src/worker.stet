@@ -1,4 +1,5 @@
 // The rounds: ask every feed, decide, save, and publish.
+import error
 import tasks
 import ./feed { Feed }
 import ./notice { Answer, Notice }
@@ -15,6 +16,9 @@ pub data Worker {
   freshness: Duration,
 }
 
+// What came of asking one feed. If it gave no observation, `failure` is why.
+data Outcome { answer: Answer, failure: error.Error? }
+
 // Runs a round in each interval, until it's canceled. Rounds never overlap.
 pub fn Worker.run(self, folder: StateFolder, edit state: State) {
   loop {
@@ -30,37 +34,37 @@ fn Worker.run_round(self, folder: StateFolder, edit state: State) {
   claim before Publisher.publish(_, _, _) { StateFolder.save returned _ }
   claim before State.close_round(_, _, _, _) { StateFolder.save never called }
 
-  answers = @ask_all()
-  issued = state.close_round(answers, Clock.now(), @freshness)
+  // Writing to the log can block, and there may be a line for every feed, so those come last.
+  claim before StateFolder.save(_, _) { Log.line never called }
+  claim before Publisher.publish(_, _, _) { Log.line never called }
 
+  outcomes = @ask_all()
+  issued = state.close_round(outcomes.map(outcome => outcome.answer), Clock.now(), @freshness)
+  @save_and_publish(folder, state, issued)
+  @log_problems(outcomes, issued.issued_at)
+}
+
+// The feeds share one deadline. With one each, the round would run over by as long as it takes to
+// start all the calls.
+fn Worker.ask_all(self) -> List<Outcome> {
+  tasks.limit_waits(@deadline, () => tasks.map(@feeds, feed => ask(feed)))
+}
+
+fn ask(feed: Feed) -> Outcome {
+  seen = feed.ask() catch e {
+    return Outcome { answer: Answer { region: feed.region, seen: none }, failure: e }
+  }
+
+  Outcome { answer: Answer { region: feed.region, seen }, failure: none }
+}
+
+fn Worker.save_and_publish(self, folder: StateFolder, state: State, issued: Notice) {
   // If we're stopping, trouble that was heard in this round still has to be remembered.
   as_cleanup(() => folder.save(state)) catch e {
     return Log.line("can't save the state, so nothing is published: {e}")
   }
 
   if not tasks.is_canceled() { @publish(issued) }
-}
-
-// The feeds share one deadline. With one each, the round would run over by as long as it takes to
-// start all the calls.
-fn Worker.ask_all(self) -> List<Answer> {
-  tasks.limit_waits(@deadline, () => tasks.map(@feeds, feed => @ask(feed)))
-}
-
-fn Worker.ask(self, feed: Feed) -> Answer {
-  seen = feed.ask() catch e {
-    if tasks.cancel_reason() is none | some(:timed_out) {
-      Log.line("no answer from {feed.region}: {e}")
-    }
-
-    return Answer { region: feed.region, seen: none }
-  }
-
-  if not region.is_recent(seen.observed_at, Clock.now(), @freshness) {
-    Log.line("the report from {feed.region} is stale or in the future: {seen.observed_at}")
-  }
-
-  Answer { region: feed.region, seen }
 }
 
 // A notice that doesn't get through is dropped, since the next round has a newer one.
@@ -71,4 +75,17 @@ fn Worker.publish(self, issued: Notice) {
 
   unconfirmed = issued.regions.count(entry => not entry.confirmed)
   Log.line("published notice {issued.sequence}: {issued.status.name}, {unconfirmed} unconfirmed")
+}
+
+fn Worker.log_problems(self, outcomes: [Outcome], closed_at: Moment) {
+  for outcome in outcomes {
+    if not tasks.yield_now() { return }
+
+    name = outcome.answer.region
+    if outcome.failure is some(e) { Log.line("no answer from {name}: {e}") }
+    if outcome.answer.seen is some(seen)
+        and not region.is_recent(seen.observed_at, closed_at, @freshness) {
+      Log.line("the report from {name} is stale or in the future: {seen.observed_at}")
+    }
+  }
 }

@@ -9,6 +9,7 @@ import os
 import pathlib
 import resource
 import signal
+import subprocess
 import sys
 import time
 
@@ -67,39 +68,38 @@ class Services:
         assert found == expected, f"{len(set(expected) - set(found))} regions are wrong"
 
 
-async def start_worker(url):
+def start_worker(url):
     regions = [{"name": name, "feed": f"{url}/{name}"} for name in REGIONS]
     pathlib.Path("regions.json").write_text(json.dumps(regions))
     settings = {"PUBLISHER_URL": f"{url}/notice", "PUBLISHER_TOKEN": "placeholder-token"}
     timing = ["--interval", f"{INTERVAL}s", "--deadline", f"{DEADLINE}s"]
     command = [os.environ["PROGRAM"], "regions.json", "state", *timing]
-    return await asyncio.create_subprocess_exec(
-        *command, env={**os.environ, **settings}, stderr=asyncio.subprocess.DEVNULL
-    )
+    return subprocess.Popen(command, env={**os.environ, **settings}, stderr=subprocess.PIPE)
 
 
 async def main():
     services = Services()
     port = int(os.environ["PORT"])
     await asyncio.start_server(services.serve, "127.0.0.1", port, backlog=len(REGIONS))
-    worker = await start_worker(f"http://127.0.0.1:{port}")
+    worker = start_worker(f"http://127.0.0.1:{port}")
     try:
-        # However long the calls take to start, they all end at the round's one deadline.
+        # However long the calls take to start, they all end at the round's one deadline. And
+        # nobody is reading the log yet, so a line for each hung feed is more than its pipe holds.
         began = await services.next_round()
         worker.send_signal(signal.SIGSTOP)
         await asyncio.sleep(FREEZE)
         worker.send_signal(signal.SIGCONT)
         await services.expect_notice_on_time(began)
+        log = asyncio.create_task(asyncio.to_thread(worker.stderr.read))
 
         # A stop doesn't wait for thousands of open calls.
         await services.next_round()
         await asyncio.sleep(1)
         worker.terminate()
-        assert await asyncio.wait_for(worker.wait(), 2) == 0 and services.notices.empty()
+        assert await asyncio.to_thread(worker.wait, 2) == 0 and services.notices.empty()
+        assert (await log).count(b"no answer from") == len(HUNG)
     finally:
-        if worker.returncode is None:
-            worker.kill()
-            await worker.wait()
+        worker.kill()
 
 
 _, most_files = resource.getrlimit(resource.RLIMIT_NOFILE)
