@@ -12,6 +12,9 @@ The spec is silent on these. Each says what the worker does until the owner deci
 - **Should a notice go out when the state can't be saved?** It doesn't, and the worker logs that and
   tries again in the next round. Otherwise a restart could forget a published outage. The cost is
   that the public notice isn't updated while the disk is full.
+- **Should the worker run with too few open files for its regions?** It refuses to start, with exit
+  code 2, and says how many it needs. Otherwise it would seem to work until a storm hung enough feeds
+  to keep the rest from being heard.
 
 ## Rules that must always hold
 1. An old report of good service never clears an outage, even after a restart.

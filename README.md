@@ -20,7 +20,8 @@ out/outage-notice regions.json data
 
 The worker keeps its state in the folder that you name, here `data`. Keep that folder between runs,
 since it's how outages are remembered, and keep the regions file outside it. PUBLISHER_URL has to be
-https, or on this machine.
+https, or on this machine. The hard limit on open files (`ulimit -Hn`) has to be at least 64 more
+than the number of regions, since every feed may hang at once.
 
 | Option | Default | Meaning |
 |-|-|-|

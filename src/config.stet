@@ -3,7 +3,11 @@ import cli
 import json { Json }
 import settings
 import system { Setting }
+import unix { Process }
 import ./feed { Feed }
+
+// The open files that aren't calls to feeds: the state, the publisher and the runtime's own.
+const spare_files = 64
 
 // Keeps one public outage notice current. PUBLISHER_URL and PUBLISHER_TOKEN say where it goes.
 pub data Options {
@@ -27,6 +31,7 @@ pub fn load_feeds() -> List<Feed> {
   regions =
     settings.load(() => settings.read_json<List<Region>>(cli.given<Options>().regions.path()))
   if regions.is_empty() { fail settings.invalid("REGIONS", "there are no regions") }
+  check_open_file_limit(regions.size)
 
   var names = Set<Text>(), feeds = List<Feed>()
   for region in regions {
@@ -40,4 +45,13 @@ pub fn load_feeds() -> List<Feed> {
   }
 
   feeds
+}
+
+// Every feed may hang with its connection open. If those ran out, the others would go unheard.
+fn check_open_file_limit(feed_count: Size) {
+  :ok(limit, _) = Process.resource_limit(:files) else return  // This system doesn't have one.
+  needed = feed_count + spare_files
+  if limit < needed {
+    fail settings.invalid("REGIONS", "these need {needed} open files, and `ulimit -n` is {limit}")
+  }
 }

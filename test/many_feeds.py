@@ -16,12 +16,12 @@ import time
 INTERVAL, DEADLINE = 12, 6
 SLACK = 1  # for dropping the hung calls, saving and sending
 FREEZE = 2  # how long the worker is kept off the processor as its round begins
-FILES_NEEDED = 11_000
 
 # Most hung feeds come first, to crowd out the rest. One comes last, so its call starts latest.
 HUNG = [f"hung-{number}" for number in range(2000)]
 WORKING = [f"working-{number}" for number in range(3000)]
 REGIONS = HUNG[:-1] + WORKING + HUNG[-1:]
+FILES_NEEDED = len(REGIONS) + 64  # as README.md says
 
 
 class Services:
@@ -68,20 +68,35 @@ class Services:
         assert found == expected, f"{len(set(expected) - set(found))} regions are wrong"
 
 
-def start_worker(url):
+def start_worker(url, open_files):
     regions = [{"name": name, "feed": f"{url}/{name}"} for name in REGIONS]
     pathlib.Path("regions.json").write_text(json.dumps(regions))
     settings = {"PUBLISHER_URL": f"{url}/notice", "PUBLISHER_TOKEN": "placeholder-token"}
     timing = ["--interval", f"{INTERVAL}s", "--deadline", f"{DEADLINE}s"]
     command = [os.environ["PROGRAM"], "regions.json", "state", *timing]
-    return subprocess.Popen(command, env={**os.environ, **settings}, stderr=subprocess.PIPE)
+    return subprocess.Popen(
+        ["sh", "-c", f'ulimit -n {open_files} && exec "$@"', "sh", *command],
+        env={**os.environ, **settings},
+        stderr=subprocess.PIPE,
+    )
+
+
+def expect_refusal(worker):
+    try:
+        _, log = worker.communicate(timeout=30)
+        assert worker.returncode == 2 and b"need %d open files" % FILES_NEEDED in log, log
+    finally:
+        worker.kill()
 
 
 async def main():
     services = Services()
     port = int(os.environ["PORT"])
     await asyncio.start_server(services.serve, "127.0.0.1", port, backlog=len(REGIONS))
-    worker = start_worker(f"http://127.0.0.1:{port}")
+    url = f"http://127.0.0.1:{port}"
+    expect_refusal(start_worker(url, FILES_NEEDED - 1))
+
+    worker = start_worker(url, FILES_NEEDED)
     try:
         # However long the calls take to start, they all end at the round's one deadline. And
         # nobody is reading the log yet, so a line for each hung feed is more than its pipe holds.
