@@ -9,11 +9,17 @@ import io
 import sockets
 import ./config { Options }
 import ./publisher { Publisher }
+import ./state { State }
 import ./state_folder { StateFolder }
 import ./worker { Worker }
 
 // After a signal only a save is left to do. If the disk hangs, the signal ends the program.
 const stop_grace = 3s
+
+// Every round goes by the freshness limit on the command line.
+claim before State.close_round(_, _, _, freshness) {
+  any cli.read<Options>(_, _, _, _, _) returned options { freshness == options.freshness }
+}
 
 fn configure(options: Options) -> Worker {
   Worker {

@@ -182,6 +182,86 @@ test "a feed that recovers before the deadline is confirmed in that round" {
   })
 }
 
+// ## Time
+
+fn healthy_at(observed_at: Moment) -> Reading {
+  :stuck(Observation { power_out: false, observed_at })
+}
+
+test "--freshness decides whether an observation confirms a status" {
+  freshness = each(1m, 20m)
+  (margin, expected) = each((1s, "north outage"), (-1s, "north outage?"))
+  with_services(() => {
+    observed_at = Clock.now() - freshness + margin
+    Peers.set_reading("north", :stuck(Observation { power_out: true, observed_at }))
+    worker = start_command("{arguments} --freshness {freshness}")
+    wait(15s)
+    expect shown() == "{expected}, south unknown?"
+    expect worker.stderr().contains("stale") == (margin < 0s)
+  })
+}
+
+test "--freshness decides whether two observations restore service" {
+  freshness = each(1m, 20m)
+  (margin, expected) = each((1s, "north in_service"), (-1s, "north outage?"))
+  with_services(() => {
+    third_round = Clock.now() + 60s
+    trouble = Observation { power_out: true, observed_at: Clock.now() - 1h }
+    Peers.set_reading("north", :stuck(trouble))
+    _ = start_command("{arguments} --freshness {freshness}")
+    wait(15s)
+
+    Peers.set_reading("north", healthy_at(third_round - freshness + margin))
+    expect after_next_round() == "north outage?, south in_service"
+    Peers.set_reading("north", :on)
+    expect after_next_round() == "{expected}, south in_service"
+  })
+}
+
+test "an observation that goes stale while the round waits for a hung feed restores nothing" {
+  (margin, expected) = each((1s, "north in_service"), (-1s, "north outage?"))
+  with_services(() => {
+    third_round_closes = Clock.now() + 70s
+    trouble = Observation { power_out: true, observed_at: Clock.now() - 1h }
+    Peers.set_reading("north", :stuck(trouble))
+    set_peer("south", :stall)
+    _ = start_worker()
+
+    Peers.set_reading("north", healthy_at(third_round_closes - 5m + margin))
+    expect after_next_round() == "north outage?, south unknown?"
+    Peers.set_reading("north", :on)
+    expect after_next_round() == "{expected}, south unknown?"
+  })
+}
+
+test "rounds start at each --interval, and close at --deadline" {
+  (interval, deadline) = each((7s, 3s), (50s, 25s))
+  with_services(() => {
+    set_peer("south", :stall)
+    set_peer("north", :slow(deadline - 1s))
+    started = Clock.now()
+    _ = start_command("{arguments} --interval {interval} --deadline {deadline}")
+    wait(interval * 3)
+
+    expect Peers.received.size == 3 and shown() == "north outage, south unknown?"
+    for round, sent in Peers.received {
+      expect 0s <= sent.issued_at - (started + interval * round + deadline) < 500ms
+    }
+  })
+}
+
+test "the publisher has --deadline too" {
+  deadline = each(3s, 15s)
+  with_services(() => {
+    set_peer("publisher", :stall)
+    worker = start_command("{arguments} --deadline {deadline}")
+    wait(deadline - 500ms)
+    expect worker.stderr() == ""
+    wait(1s)
+    expect worker.stderr().contains("may not have been published")
+  })
+}
+
 // ## Publishing
 
 test "polling goes on while the publisher is away" {

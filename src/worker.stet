@@ -34,6 +34,11 @@ fn Worker.run_round(self, folder: StateFolder, edit state: State) {
   claim before Publisher.publish(_, _, _) { StateFolder.save returned _ }
   claim before State.close_round(_, _, _, _) { StateFolder.save never called }
 
+  // What's recent is judged by a time that's read once the feeds are done.
+  claim before State.close_round(_, _, now, _) {
+    Worker.ask_all called and after Worker.ask_all(_) returned _ { Clock.now returned now }
+  }
+
   // Writing to the log can block, and there may be a line for every feed, so those come last.
   claim before StateFolder.save(_, _) { Log.line never called }
   claim before Publisher.publish(_, _, _) { Log.line never called }
