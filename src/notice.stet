@@ -28,6 +28,11 @@ pub fn Entry.of(answer: Answer, evidence: Evidence, now: Moment, freshness: Dura
       and region.is_recent(seen.observed_at, now, freshness)
       and result.status == if seen.power_out { :outage } else { :in_service })
 
+  // region_history says which reports these times come from.
+  claim if result.status == :unknown { result.as_of is none }
+  claim if result.status == :outage { result.as_of == evidence.last_trouble }
+  claim if result.status == :in_service { result.as_of == evidence.last_healthy }
+
   status = evidence.status()
   confirmed = answer.seen is some(seen) and confirms(seen, status, now, freshness)
   as_of = match status {

@@ -1,5 +1,6 @@
 // What holds of a region after any reports at all, however late, repeated or out of order. This is
 // only for the prover. It speaks of the reports themselves, and not of what Evidence keeps of them.
+import ./notice { Answer, Entry }
 import ./region { Evidence, Observation }
 
 pub data Report { seen: Observation, heard: Moment }
@@ -23,6 +24,31 @@ spec fn is_after_all_trouble(reports: [Report], at: Moment) -> Bool {
   }
 }
 
+// Whether some report of trouble counts as being from the time `at`, and none from any later.
+spec fn is_last_trouble(reports: [Report], at: Moment) -> Bool {
+  any report in reports {
+    report.seen.power_out and at == min(report.seen.observed_at, report.heard + 1h)
+  }
+    and every report in reports {
+      if report.seen.power_out { at >= min(report.seen.observed_at, report.heard + 1h) }
+    }
+}
+
+// What a notice says of the region once all these reports have been heard.
+pub fn entry_after(reports: [Report], answer: Answer, now: Moment, freshness: Duration) -> Entry {
+  // An outage is dated by its last trouble, and never by good service that hasn't cleared it.
+  claim if result.status == :outage { result.as_of is some(at) and is_last_trouble(reports, at) }
+
+  // Good service is dated by a real healthy observation that's later than all trouble.
+  claim if result.status == :in_service {
+    result.as_of is some(at)
+      and shows_service(reports, at, freshness)
+      and is_after_all_trouble(reports, at)
+  }
+
+  Entry.of(answer, replay(reports, freshness), now, freshness)
+}
+
 pub fn replay(reports: [Report], freshness: Duration) -> Evidence {
   // A region is never said to be in service unless two different healthy observations are later
   // than every report of trouble that was ever heard.
@@ -40,6 +66,14 @@ pub fn replay(reports: [Report], freshness: Duration) -> Evidence {
   claim if result.status() == :unknown { not reports.any(report => report.seen.power_out) }
   claim if result.status() == :outage { reports.any(report => report.seen.power_out) }
 
+  // The times that it keeps are those of real reports.
+  claim if result.last_trouble is some(at) { is_last_trouble(reports, at) }
+  claim if result.status() == :in_service {
+    result.last_healthy is some(at)
+      and shows_service(reports, at, freshness)
+      and is_after_all_trouble(reports, at)
+  }
+
   var evidence = Evidence.new()
   for index, next in reports {
     invariant every report in reports[..index] {
@@ -49,6 +83,13 @@ pub fn replay(reports: [Report], freshness: Duration) -> Evidence {
       }
     }
 
+    invariant if evidence.last_trouble is some(at) {
+      any report in reports {
+        report.seen.power_out and at == min(report.seen.observed_at, report.heard + 1h)
+      }
+    }
+
+    invariant if evidence.cleared_at is not none { evidence.last_healthy is not none }
     invariant if evidence.last_healthy is some(at) { shows_service(reports, at, freshness) }
     invariant if evidence.cleared_at is some(at) {
       shows_service(reports, at, freshness) and any report in reports {

@@ -48,6 +48,24 @@ test "a region that's left out for a while still has its outage" {
   expect state.round(60, [missed("a")]) == "outage?: a outage?"
 }
 
+test "as_of is the time of the observation behind the status" {
+  rounds: [(Answer, Moment?)] = [
+    (on("a", 0), none),
+    (out("a", 20), at(20)),
+    (on("a", 50), at(20)),  // One healthy observation leaves the outage, and its time.
+    (missed("a"), at(20)),
+    (out("a", 10), at(20)),
+    (on("a", 140), at(140)),
+    (on("a", 130), at(140)),
+    (missed("a"), at(140)),
+    (out("a", 99_999), at(240 + 3600)),
+  ]
+  var state = State.new()
+  for round, (answer, expected) in rounds {
+    expect state.close_round([answer], at(round * 30), 5m).regions[0].as_of == expected
+  }
+}
+
 test "sequence numbers follow the clock, but never go back with it" {
   var state = State.new()
   expect state.close_round([missed("a")], at(60), 5m).sequence == 1_800_000_060_000
