@@ -26,15 +26,37 @@ pub Options is cli.Cli { regions as "REGIONS", state as "STATE" }
 data Region is Json { name: Name, feed: Setting }
 type Name = Text where not it.is_blank(), "can't be blank"
 
-// Reads the regions file that the command line names. Each feed is for a different region.
-pub fn load_feeds() -> List<Feed> {
+// The feeds that the regions file lists. If two were for one region, that region would take in two
+// answers in a round, and could be listed twice.
+pub type FeedList { pub readonly all: List<Feed> }
+  claim not @all.is_empty()
+  claim every i in 0..@all.size {
+    every j in 0..i { @all[i].region != @all[j].region }
+  }
+
+// Reads the regions file that the command line names.
+pub fn load_feeds() -> FeedList {
+  // There's a feed for each region in the file, in the file's order.
+  claim if succeeds {
+    any settings.read_json<List<Region>>(_) returned listed {
+      result.all.size == listed.size
+        and every i, region in listed { result.all[i].region == region.name }
+    }
+  }
+
   regions =
     settings.load(() => settings.read_json<List<Region>>(cli.given<Options>().regions.path()))
   if regions.is_empty() { fail settings.invalid("REGIONS", "there are no regions") }
   check_open_file_limit(regions.size)
 
   var names = Set<Text>(), feeds = List<Feed>()
-  for region in regions {
+  for index, region in regions {
+    invariant feeds.size == index
+    invariant every i, feed in feeds { feed.region == regions[i].name and names.has(feed.region) }
+    invariant every i in 0..feeds.size {
+      every j in 0..i { feeds[i].region != feeds[j].region }
+    }
+
     name = region.name
     if not names.add(name) { fail settings.invalid("REGIONS", "{name} is listed twice") }
     url = settings.parse_url(region.feed)
@@ -44,7 +66,7 @@ pub fn load_feeds() -> List<Feed> {
     })
   }
 
-  feeds
+  FeedList { all: feeds }
 }
 
 // Every feed may hang with its connection open. If those ran out, the others would go unheard.

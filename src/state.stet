@@ -17,6 +17,8 @@ pub fn State.evidence(self, region: Str) -> Evidence { @regions.get(region) else
 
 // Takes in a round's answers, which has one for each region, and returns the notice for them.
 pub fn State.close_round(edit self, answers: [Answer], now: Moment, freshness: Duration) -> Notice {
+  proved require has_distinct_regions(answers)
+
   // Each notice has a greater number than the one before, whatever the clock does.
   claim result.sequence == @last_sequence and @last_sequence > old @last_sequence
 
@@ -36,25 +38,21 @@ pub fn State.close_round(edit self, answers: [Answer], now: Moment, freshness: D
   }
 
   // A region that answered has that answer added to its evidence, and no other.
-  claim if has_distinct_regions(answers) {
-    every answer in answers {
-      if answer.seen is some(seen) {
-        @evidence(answer.region) == (old self).evidence(answer.region).after(seen, now, freshness)
-      }
+  claim every answer in answers {
+    if answer.seen is some(seen) {
+      @evidence(answer.region) == (old self).evidence(answer.region).after(seen, now, freshness)
     }
   }
 
   for index, answer in answers {
-    invariant if has_distinct_regions(answers) {
-      every i, other in answers {
-        was = (old self).evidence(other.region)
-        @evidence(other.region)
-          == if i < index and other.seen is some(seen) {
-            was.after(seen, now, freshness)
-          } else {
-            was
-          }
-      }
+    invariant every i, other in answers {
+      was = (old self).evidence(other.region)
+      @evidence(other.region)
+        == if i < index and other.seen is some(seen) {
+          was.after(seen, now, freshness)
+        } else {
+          was
+        }
     }
 
     @hear(answer, now, freshness)

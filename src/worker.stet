@@ -1,6 +1,7 @@
 // The rounds: ask every feed, decide, save, and publish.
 import error
 import tasks
+import ./config { FeedList }
 import ./feed { Feed }
 import ./notice { Answer, Notice }
 import ./publisher { Publisher }
@@ -9,7 +10,7 @@ import ./state { State }
 import ./state_folder { StateFolder }
 
 pub data Worker {
-  feeds: List<Feed>,
+  feeds: FeedList,
   publisher: Publisher,
   interval: Duration,
   deadline: Duration,
@@ -34,6 +35,12 @@ fn Worker.run_round(self, folder: StateFolder, edit state: State) {
   claim before Publisher.publish(_, _, _) { StateFolder.save returned _ }
   claim before State.close_round(_, _, _, _) { StateFolder.save never called }
 
+  // A round has one answer for each listed region, in the list's order.
+  claim before State.close_round(_, answers, _, _) {
+    answers.size == @feeds.all.size
+      and every i, feed in @feeds.all { answers[i].region == feed.region }
+  }
+
   // What's recent is judged by a time that's read once the feeds are done.
   claim before State.close_round(_, _, now, _) {
     Worker.ask_all called and after Worker.ask_all(_) returned _ { Clock.now returned now }
@@ -52,10 +59,20 @@ fn Worker.run_round(self, folder: StateFolder, edit state: State) {
 // The feeds share one deadline. With one each, the round would run over by as long as it takes to
 // start all the calls.
 fn Worker.ask_all(self) -> List<Outcome> {
-  tasks.limit_waits(@deadline, () => tasks.map(@feeds, feed => ask(feed)))
+  claim result.size == @feeds.all.size
+  claim every i, feed in @feeds.all { result[i].answer.region == feed.region }
+
+  tasks.limit_waits(@deadline, () => tasks.map(@feeds.all, feed => ask(feed)))
 }
 
 fn ask(feed: Feed) -> Outcome {
+  // The answer is just what this feed said. A failure is never taken for an observation.
+  claim result.answer.region == feed.region
+  claim every Feed.ask(_) returned seen { result.answer.seen == seen }
+  claim if result.answer.seen is some(seen) {
+    any Feed.ask(asked) returned heard { identical(asked, feed) and heard == seen }
+  }
+
   seen = feed.ask() catch e {
     return Outcome { answer: Answer { region: feed.region, seen: none }, failure: e }
   }
