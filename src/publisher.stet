@@ -14,6 +14,14 @@ pub fn Publisher.from_env() -> Publisher {
 // Sends the notice, and sends the very same bytes again after each failure that may pass, until
 // `deadline`. Fails unless the service says that it has the notice.
 pub fn Publisher.publish(self, issued: Notice, deadline: Duration) {
+  // There is one request, which the client repeats, and its body is this notice.
+  claim web.Client.request.calls.size <= 1
+  claim before web.Client.request(_, _, call) {
+    call.method == "PUT" and call.body is :json(body) and json.spells(body.bytes, issued)
+  }
+
+  claim if succeeds { web.Client.request returned _ }
+
   retry = web.Retry {
     max_attempts: Int.max_value(),
     statuses: [408, 429, 500, 502, 503, 504],

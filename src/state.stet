@@ -21,6 +21,7 @@ pub fn State.close_round(edit self, answers: [Answer], now: Moment, freshness: D
 
   // Each notice has a greater number than the one before, whatever the clock does.
   claim result.sequence == @last_sequence and @last_sequence > old @last_sequence
+  claim result.issued_at == now
 
   // Every region is listed, with the status that its evidence gives.
   claim result.regions.size == answers.size
@@ -28,6 +29,11 @@ pub fn State.close_round(edit self, answers: [Answer], now: Moment, freshness: D
     result.regions[i].name == answer.region
       and result.regions[i].status == @evidence(answer.region).status()
       and if answer.seen is none { not result.regions[i].confirmed }
+  }
+
+  // Whether it's confirmed, and its `as_of`, come from that same evidence, time and limit.
+  claim every i, answer in answers {
+    result.regions[i] == Entry.of(answer, @evidence(answer.region), now, freshness)
   }
 
   // A region that gave no answer keeps its last known status.

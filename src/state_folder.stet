@@ -17,12 +17,23 @@ pub fn StateFolder.open(folder: Path) -> StateFolder {
 }
 
 pub fn StateFolder.load(self) -> State {
+  // Only a missing file starts afresh. One that can't be read may hold an outage.
+  claim if succeeds {
+    io.read failed io.Error { reason: :missing, .. } or any io.read(path, _) returned contents {
+      path == @file and bytes.try_decode<State>(contents) == result
+    }
+  }
+
   saved = io.read(@file) catch io.Error { reason: :missing, .. } { return State.new() }
   bytes.try_decode<State>(saved) else fail error.other("the saved state is damaged")
 }
 
 pub fn StateFolder.save(self, state: State) {
-  claim if succeeds { io.save returned _ }
+  claim if succeeds {
+    any io.save(path, contents, durable) returned _ {
+      path == @file and durable and bytes.spells(contents, state)
+    }
+  }
 
   io.save(@file, bytes.encode(state))
 }

@@ -35,6 +35,17 @@ fn Worker.run_round(self, folder: StateFolder, edit state: State) {
   claim before Publisher.publish(_, _, _) { StateFolder.save returned _ }
   claim before State.close_round(_, _, _, _) { StateFolder.save never called }
 
+  // What's saved and published is what the round decided.
+  claim before StateFolder.save(_, saved) {
+    last State.close_round returned decided
+      and saved.last_sequence == decided.sequence
+      and every entry in decided.regions { saved.evidence(entry.name).status() == entry.status }
+  }
+
+  claim before Publisher.publish(_, sent, _) {
+    last State.close_round returned decided and decided == sent
+  }
+
   // A round has one answer for each listed region, in the list's order.
   claim before State.close_round(_, answers, _, _) {
     answers.size == @feeds.all.size
