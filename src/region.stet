@@ -70,6 +70,12 @@ pub fn Evidence.after(self, seen: Observation, now: Moment, freshness: Duration)
       or @cleared_at is some(cleared) and cleared > min(seen.observed_at, now + 1h)
   }
 
+  // A report that's old news changes nothing, so fetching one again can't undo a confirmation.
+  claim if @last_trouble is some(trouble) and seen.observed_at <= trouble { result == self }
+
+  // Only trouble takes a region out of service, however old its confirmations grow.
+  claim if @status() == :in_service and not seen.power_out { result.status() == :in_service }
+
   if seen.power_out {
     @after_trouble(min(seen.observed_at, now + max_trouble_lead))
   } else {

@@ -102,3 +102,22 @@ pub fn replay(reports: [Report], freshness: Duration) -> Evidence {
 
   evidence
 }
+
+// No history leaves a region stuck: two healthy observations that meet the rule always restore it.
+pub proof fn two_confirmations_restore(
+  evidence: Evidence,
+  first: Report,
+  second: Report,
+  freshness: Duration,
+) {
+  require is_healthy_and_recent(first, freshness), is_healthy_and_recent(second, freshness)
+  require is_healthy_and_recent(Report { ..first, heard: second.heard }, freshness)
+  require first.seen.observed_at < second.seen.observed_at
+  require if evidence.last_trouble is some(trouble) { first.seen.observed_at > trouble }
+
+  claim evidence
+      .after(first.seen, first.heard, freshness)
+      .after(second.seen, second.heard, freshness)
+      .status()
+    == :in_service
+}
