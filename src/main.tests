@@ -14,7 +14,7 @@ with scenarios
 // ## The fake services
 
 // What a feed reports. `out` and `on` are observed at the moment that it's asked.
-type Reading = out | on | stuck(Observation)
+type Reading = out | on | stuck(Observation) | redirect(path: Text)
 
 shared type Services {
   readings: Map<Text, Reading> = Map.of_pairs([("north", :out), ("south", :on)]),
@@ -35,6 +35,7 @@ fn Services.report(self, request: PeerRequest) -> FakeResponse {
     :out => Observation { power_out: true, observed_at: request.at }
     :on => Observation { power_out: false, observed_at: request.at }
     :stuck(observation) => observation
+    :redirect(path) => return FakeResponse { status: 302, headers: [("location", path)] }
   }
 
   FakeResponse { body: json.encode(seen) }
@@ -133,7 +134,7 @@ test "a feed that repeats one healthy observation never clears its outage" {
 }
 
 test "a feed with a wrong date is unconfirmed, and the log says why" {
-  offset = each(-6m, 1m)
+  offset = each(-6m, 1m, -24h * 400, 24h * 400)
   with_services(() => {
     misdated = Observation { power_out: true, observed_at: Clock.now() + offset }
     Peers.set_reading("north", :stuck(misdated))
@@ -168,6 +169,15 @@ test "hundreds of hung feeds neither hold up the notice nor keep a later feed wa
 
     expect shown() == hung.map(((name, _)) => "{name} unknown?, ").join("") + "north outage"
     expect worker.stderr().count("no answer from") == hung.size
+  })
+}
+
+test "a redirect is a failure, and isn't followed" {
+  with_services(() => {
+    Peers.set_reading("north", :redirect("/elsewhere"))  // The fake rejects a call to this path.
+    worker = start_worker()
+    expect shown() == "north unknown?, south unknown?"
+    expect worker.stderr().contains("no answer from north")
   })
 }
 
@@ -276,6 +286,15 @@ test "polling goes on while the publisher is away" {
   })
 }
 
+test "a slow publisher is left to answer until the deadline" {
+  with_services(() => {
+    set_peer("publisher", :slow(14s))
+    worker = start_command("{arguments} --deadline 15s")
+    wait(29s)
+    expect Peers.received.size == 1 and worker.stderr().starts_with("published notice")
+  })
+}
+
 test "retries that arrive after a newer notice don't replace it" {
   with_services(() => {
     set_peer("publisher", :late(40s))
@@ -319,10 +338,23 @@ test "a round that's stopped isn't published, but its trouble is remembered" {
     wait(2s)
     worker.signal(:term)
     expect worker.wait_for_exit(200ms) == 0 and shown() == "nothing"
+    expect worker.stderr() == ""  // A feed isn't blamed for a call that we canceled.
 
     set_peer("north", :down)
     _ = start_worker()
     expect shown() == "north outage?, south unknown?"
+  })
+}
+
+test "a save that hangs holds up a stop for only 3 seconds" {
+  with_services(() => {
+    set_peer("south", :stall)
+    worker = start_command(arguments)
+    wait(2s)
+    set_disk_fault(:slow(1m))
+    worker.signal(:term)
+    expect worker.wait_for_exit(2.9s) is none
+    expect worker.wait_for_exit(200ms) == 143 and shown() == "nothing"
   })
 }
 

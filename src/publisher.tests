@@ -6,7 +6,7 @@ fn publish_sample() {
 }
 
 test "a retry sends the same notice, with the same number" {
-  failure = each(web.reply(500), web.reply(503), web.reply(429), web.SendResult.timed_out)
+  failure = each(web.reply(each(408, 429, 500, 502, 503, 504)), web.SendResult.timed_out)
   var http = web.FakeHttp { replies: [failure, failure, web.reply(204)] }
   with Http = edit http { publish_sample() }
   expect http.sent.size == 3

@@ -52,6 +52,11 @@ fn Worker.run_round(self, folder: StateFolder, edit state: State) {
       and every i, feed in @feeds.all { answers[i].region == feed.region }
   }
 
+  // It takes in those answers just as they came.
+  claim before State.close_round(_, answers, _, _) {
+    last Worker.ask_all returned outcomes and answers == outcomes.map(outcome => outcome.answer)
+  }
+
   // What's recent is judged by a time that's read once the feeds are done.
   claim before State.close_round(_, _, now, _) {
     Worker.ask_all called and after Worker.ask_all(_) returned _ { Clock.now returned now }
