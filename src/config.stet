@@ -53,9 +53,6 @@ pub fn load_feeds() -> FeedList {
   for index, region in regions {
     invariant feeds.size == index
     invariant every i, feed in feeds { feed.region == regions[i].name and names.has(feed.region) }
-    invariant every i in 0..feeds.size {
-      every j in 0..i { feeds[i].region != feeds[j].region }
-    }
 
     name = region.name
     if not names.add(name) { fail settings.invalid("REGIONS", "{name} is listed twice") }

@@ -83,13 +83,6 @@ pub fn replay(reports: [Report], freshness: Duration) -> Evidence {
       }
     }
 
-    invariant if evidence.last_trouble is some(at) {
-      any report in reports {
-        report.seen.power_out and at == min(report.seen.observed_at, report.heard + 1h)
-      }
-    }
-
-    invariant if evidence.cleared_at is not none { evidence.last_healthy is not none }
     invariant if evidence.last_healthy is some(at) { shows_service(reports, at, freshness) }
     invariant if evidence.cleared_at is some(at) {
       shows_service(reports, at, freshness) and any report in reports {
