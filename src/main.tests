@@ -174,7 +174,7 @@ test "hundreds of hung feeds neither hold up the notice nor keep a later feed wa
 
 test "a redirect is a failure, and isn't followed" {
   with_services(() => {
-    Peers.set_reading("north", :redirect("/elsewhere"))  // The fake rejects a call to this path.
+    Peers.set_reading("north", :redirect("/status/moved"))  // The fake rejects a call to this.
     worker = start_worker()
     expect shown() == "north unknown?, south unknown?"
     expect worker.stderr().contains("no answer from north")
