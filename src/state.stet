@@ -21,7 +21,9 @@ pub fn State.close_round(edit self, answers: [Answer], now: Moment, freshness: D
 
   // Each notice has a greater number than the one before, whatever the clock does.
   claim result.sequence == @last_sequence and @last_sequence > old @last_sequence
-  claim result.issued_at == now
+
+  // It's issued now, under the headline that its entries give.
+  claim result.issued_at == now and result == Notice.of(@last_sequence, now, result.regions)
 
   // Every region is listed, with the status that its evidence gives.
   claim result.regions.size == answers.size
