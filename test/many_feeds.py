@@ -34,7 +34,8 @@ class Services:
             with contextlib.suppress(ConnectionError, asyncio.IncompleteReadError):
                 while True:
                     body = await self.respond(reader)
-                    writer.write(b"HTTP/1.1 200 OK\r\ncontent-length: %d\r\n\r\n" % len(body) + body)
+                    head = b"HTTP/1.1 200 OK\r\ncontent-length: %d\r\n\r\n" % len(body)
+                    writer.write(head + body)
 
     async def respond(self, reader):
         head = (await reader.readuntil(b"\r\n\r\n")).lower()
@@ -60,7 +61,8 @@ class Services:
         took = time.monotonic() - began
         assert took <= DEADLINE + SLACK, f"the notice came {took:.1f} s after its round began"
 
-        found = [(entry["name"], entry["status"], entry["confirmed"]) for entry in notice["regions"]]
+        entries = notice["regions"]
+        found = [(entry["name"], entry["status"], entry["confirmed"]) for entry in entries]
         expected = [
             (name, "unknown", False) if name.startswith("hung") else (name, "outage", True)
             for name in REGIONS
