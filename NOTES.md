@@ -13,8 +13,8 @@ The spec is silent on these. Each says what the worker does until the owner deci
   tries again in the next round. Otherwise a restart could forget a published outage. The cost is
   that the public notice isn't updated while the disk is full.
 - **Should the worker run with too few open files for its regions?** It refuses to start, with exit
-  code 2, and says how many it needs. Otherwise it would seem to work until a storm hung enough feeds
-  to keep the rest from being heard.
+  code 2, and says how many it needs. Otherwise it would seem to work until a storm hung enough
+  feeds to keep the rest from being heard.
 
 ## Rules that must always hold
 1. An old report of good service never clears an outage, even after a restart.
@@ -44,7 +44,9 @@ The spec is silent on these. Each says what the worker does until the owner deci
 - Every round publishes, even if nothing changed. A round that's stopped saves what it heard, and
   publishes nothing. If that save hangs, the signal ends the worker after 3 seconds.
 - A round's missing and stale reports are logged after its notice is sent, so that a slow log can't
-  delay it. A log that nobody reads does hold up the next round, once its pipe is full.
+  delay it. If nobody reads the log and its pipe fills, that does hold up the next round, and a stop
+  can take 5 seconds.
+- All of a round's feeds share one deadline, which counts from the round's start.
 - A notice's number is the time in milliseconds, or one more than the last if that's greater.
 - With an empty state folder, every region starts as `unknown`, even if the public notice showed an
   outage. Removing the folder is also how to start again after a damaged state.

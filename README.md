@@ -72,23 +72,53 @@ notice's own `status` is `outage` if any region's is, and otherwise `unknown` if
 `confirmed` only if every region is.
 
 ## What's proved
+**A region's status**
 - A region becomes `in_service` only by two healthy observations with different times, both recent
-  at that moment. New trouble starts the count over.
+  at that moment. Two such observations, later than the last trouble and heard in order, one after
+  the other, always restore it if the first was recent when it was heard too.
+- New trouble starts the count over, unless both confirmations came after it. A report that's no
+  later than the last trouble changes nothing, and only trouble takes a region out of service.
 - After any reports in any order, a region that's `in_service` has two healthy observations that are
   later than all the trouble it ever reported. Trouble that's dated over an hour ahead counts as an
   hour ahead. A region that has reported trouble never goes back to `unknown`.
-- A round's notice has an entry for each feed's result, with the status that those rules give. A
-  region with no answer keeps its status and is unconfirmed. The headline is as described above.
+- An outage's `as_of` is the time of its latest trouble. For `in_service`, it's that of a real
+  healthy observation that's later than all trouble. That it's the latest one is only tested.
+
+**A round**
+- The worker has one feed for each region in the file, and no name twice. A round has one answer for
+  each, and its notice one entry for each, in the file's order. That each feed is called at its own
+  URL, and that its reply is read correctly, is only tested.
+- Each region takes in its own answer and no other, by the rules above. One with no answer keeps its
+  status and is unconfirmed. `confirmed` and the headline are as described above.
+- What's recent is judged by `--freshness`, and by a time that's read after the feeds are done.
 - Each new notice has a greater number than the last one in the state, whatever the clock does.
-- A round publishes only after a save that follows its decision has succeeded, and the state's
-  encoding reads back exactly.
+
+**Saving and publishing**
+- A notice is published only after a state with its number and its statuses has been saved. The
+  worker writes no log line in a round before it saves, or before it publishes.
+- A save is a durable write of bytes that read back as exactly that state. Loading gives what the
+  file holds, and starts afresh only if it's missing. That each round goes on from the state that
+  the last one left, or that was loaded, is only tested.
+- The body of the PUT is the notice that the round decided. That every round sends one is only
+  tested.
+
+The proofs rely on the claims of Stet's own libraries, and say nothing of how long anything takes.
+
+## What's checked as it runs
+The options' limits and the limit on open files are checked at the start. So is the saved state,
+which counts as damaged if it keeps a confirmation that's no later than its region's last trouble.
 
 ## What's only tested
-Everything about calls and time: reading the feeds and the settings, retries, deadlines, hung feeds,
-stopping, and that a retry carries the same notice and number. So is that a restart picks up the
-saved state. These tests run the whole worker against fake services, with simulated kills, power
-cuts, disk faults and lost or late calls. test/storm.py runs the built program against 500 feeds over
-real sockets. No test uses real https.
+Everything about calls and time: reading the feeds and the settings, retries, `--interval` and
+`--deadline`, hung feeds, stopping, and that a retry carries the same notice and number. These tests
+run the whole worker against fake services, with simulated kills, power cuts, disk faults and lost
+or late calls. Two scripts run the built program over real sockets. No test uses real https.
+
+- test/storm.py takes 500 feeds through an outage, a kill and a recovery.
+- test/many_feeds.py has 5,000 feeds, 2,000 of them hung. Every working feed has to be heard, and
+  the notice has to arrive within a second of the deadline, though the worker is frozen for 2
+  seconds as it starts its calls, and nobody reads its log. It's skipped if it can't open 5,064
+  files.
 
 That a late retry doesn't replace a newer notice is tested against a fake that follows the table
 above, and depends on the real service following it too.
