@@ -244,6 +244,18 @@ test "an observation that goes stale while the round waits for a hung feed resto
   })
 }
 
+test "an outage is published after the worker's clock is set back" {
+  with_services(() => {
+    Peers.set_reading("north", :on)
+    _ = start_worker()
+    expect after_next_round() == "north in_service, south in_service"
+
+    Peers.set_reading("north", :stuck(Observation { power_out: true, observed_at: Clock.now() }))
+    move_clock(-2h)
+    expect after_next_round().starts_with("north outage?,")
+  })
+}
+
 test "rounds start at each --interval, and close at --deadline" {
   (interval, deadline) = each((7s, 3s), (50s, 25s))
   with_services(() => {

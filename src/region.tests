@@ -92,3 +92,13 @@ test "trouble with a mistyped year holds an outage for an hour" {
 test "an observation from before the clock was set back doesn't block restoration" {
   expect status_after([trouble(0), healthy(9000), healthy(30), healthy(60)]) == :in_service
 }
+
+test "confirmations from before the clock was set back don't outweigh trouble" {
+  // Only our clock goes back.
+  expect status_after([healthy(9000), healthy(9030), trouble(9060, heard: 0)]) == :outage
+
+  // The feed's clock goes back with ours.
+  expect status_after([healthy(9000), healthy(9030), trouble(0)]) == :outage
+  expect status_after([trouble(8000), healthy(9000), healthy(9030), trouble(0)]) == :outage
+  expect status_after([healthy(9000), healthy(9030), healthy(30), trouble(0, heard: 60)]) == :outage
+}
