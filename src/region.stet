@@ -70,6 +70,13 @@ pub fn Evidence.after(self, seen: Observation, now: Moment, freshness: Duration)
       or @cleared_at is some(cleared) and cleared > min(seen.observed_at, now + 1h)
   }
 
+  // Trouble is only ever outweighed by two confirmations from between its own date and now.
+  claim if seen.power_out and result.status() != :outage {
+    [@cleared_at, @last_healthy].all(kept => {
+      kept is some(at) and seen.observed_at < at and at.micros() <= now.micros() + 10_000_000
+    })
+  }
+
   // A report that's old news changes nothing, so fetching one again can't undo a confirmation.
   claim if @last_trouble is some(trouble) and seen.observed_at <= trouble { result == self }
 
