@@ -32,6 +32,8 @@ The spec is silent on these. Each says what the worker does until the owner deci
   again doesn't start the count over.
 - New trouble is an outage however stale it is, unless the region is in service and both of its
   latest confirmations are later. Good service from the same moment as trouble doesn't count.
+- Once the clock has been set back, confirmations that are now over 10 seconds ahead outweigh no
+  trouble, new or old. Any report of trouble is then an outage, and starts the count over.
 - Observations are judged to be recent when the round closes. A status that was reached then doesn't
   expire, and only becomes unconfirmed, even if the publisher first gets it in a later round.
 - For trouble that's dated over an hour ahead, `as_of` is an hour after it was last heard.

@@ -76,8 +76,10 @@ notice's own `status` is `outage` if any region's is, and otherwise `unknown` if
 - A region becomes `in_service` only by two healthy observations with different times, both recent
   at that moment. Two such observations, later than the last trouble and heard in order, one after
   the other, always restore it if the first was recent when it was heard too.
-- New trouble starts the count over, unless both confirmations came after it. A report that's no
-  later than the last trouble changes nothing, and only trouble takes a region out of service.
+- New trouble starts the count over, unless both confirmations are dated after it and at most 10
+  seconds ahead of the clock. Only trouble takes a region out of service.
+- A report that's no later than the last trouble changes nothing, unless a date that the worker has
+  kept is too far ahead of the clock (see NOTES.md).
 - After any reports in any order, a region that's `in_service` has two healthy observations that are
   later than all the trouble it ever reported. Trouble that's dated over an hour ahead counts as an
   hour ahead. A region that has reported trouble never goes back to `unknown`.

@@ -72,19 +72,23 @@ pub fn Evidence.after(self, seen: Observation, now: Moment, freshness: Duration)
 
   // Trouble is only ever outweighed by two confirmations from between its own date and now.
   claim if seen.power_out and result.status() != :outage {
-    [@cleared_at, @last_healthy].all(kept => {
-      kept is some(at) and seen.observed_at < at and at.micros() <= now.micros() + 10_000_000
-    })
+    @status() == :in_service and every kept in [@cleared_at, @last_healthy] {
+      if kept is some(at) { seen.observed_at < at and at - now <= 10s }
+    }
   }
 
   // A report that's old news changes nothing, so fetching one again can't undo a confirmation.
-  claim if @last_trouble is some(trouble) and seen.observed_at <= trouble { result == self }
+  claim if @last_trouble is some(trouble)
+      and seen.observed_at <= trouble
+      and [@cleared_at, @last_healthy].all(kept => (kept else now) - now <= 10s) {
+    result == self
+  }
 
   // Only trouble takes a region out of service, however old its confirmations grow.
   claim if @status() == :in_service and not seen.power_out { result.status() == :in_service }
 
   if seen.power_out {
-    @after_trouble(min(seen.observed_at, now + max_trouble_lead))
+    @after_trouble(min(seen.observed_at, now + max_trouble_lead), now)
   } else {
     @after_healthy(seen.observed_at, now, freshness)
   }
@@ -95,7 +99,18 @@ fn Evidence.is_after_trouble(self, at: Moment) -> Bool {
   at > trouble
 }
 
-fn Evidence.after_trouble(self, at: Moment) -> Evidence {
+// This is so only once our clock has been set back.
+fn Evidence.has_future_confirmation(self, now: Moment) -> Bool {
+  @cleared_at is some(cleared) and cleared - now > max_clock_skew
+    or @last_healthy is some(healthy) and healthy - now > max_clock_skew
+}
+
+fn Evidence.after_trouble(self, at: Moment, now: Moment) -> Evidence {
+  // The dates can't show that such a confirmation came after the trouble.
+  if @has_future_confirmation(now) {
+    return Evidence { last_trouble: max(at, @last_trouble else at) }
+  }
+
   if not @is_after_trouble(at) { return self }
 
   // A report that turns up late doesn't reopen an outage that two later observations have closed.
