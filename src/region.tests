@@ -102,3 +102,15 @@ test "confirmations from before the clock was set back don't outweigh trouble" {
   expect status_after([trouble(8000), healthy(9000), healthy(9030), trouble(0)]) == :outage
   expect status_after([healthy(9000), healthy(9030), healthy(30), trouble(0, heard: 60)]) == :outage
 }
+
+test "trouble that's heard while our clock is slow can't be cleared by older good service" {
+  expect status_after([
+    trouble(9000, heard: 0),
+    healthy(8980, heard: 9030),
+    healthy(8990, heard: 9060),
+  ]) == :outage
+}
+
+test "a feed whose clock runs hours fast can't clear an outage with its older reports" {
+  expect status_after([trouble(7200, heard: 0), healthy(7000), healthy(7030)]) == :outage
+}
