@@ -5,9 +5,12 @@ import ./region { Evidence, Observation }
 
 pub data Report { seen: Observation, heard: Moment }
 
+spec fn was_recent(report: Report, freshness: Duration) -> Bool {
+  -10_000_000 <= report.heard.micros() - report.seen.observed_at.micros() <= freshness.micros()
+}
+
 spec fn is_healthy_and_recent(report: Report, freshness: Duration) -> Bool {
-  age = report.heard.micros() - report.seen.observed_at.micros()
-  not report.seen.power_out and -10_000_000 <= age <= freshness.micros()
+  not report.seen.power_out and was_recent(report, freshness)
 }
 
 // Whether some report of good service at the time `at` was recent when it was heard.
@@ -17,10 +20,15 @@ spec fn shows_service(reports: [Report], at: Moment, freshness: Duration) -> Boo
   }
 }
 
-// Trouble that's dated over an hour ahead is taken to be an hour ahead.
-spec fn is_after_all_trouble(reports: [Report], at: Moment) -> Bool {
-  every report in reports {
-    if report.seen.power_out { at > min(report.seen.observed_at, report.heard + 1h) }
+// Trouble counts at its own date. Only a later report whose date agrees with our clock can show
+// that date to be wrong, and then it counts as an hour after that report was heard.
+spec fn is_after_all_trouble(reports: [Report], at: Moment, freshness: Duration) -> Bool {
+  every i, report in reports {
+    if report.seen.power_out {
+      at > report.seen.observed_at or any j in i + 1..reports.size {
+        was_recent(reports[j], freshness) and at > reports[j].heard + 1h
+      }
+    }
   }
 }
 
@@ -43,7 +51,7 @@ pub fn entry_after(reports: [Report], answer: Answer, now: Moment, freshness: Du
   claim if result.status == :in_service {
     result.as_of is some(at)
       and shows_service(reports, at, freshness)
-      and is_after_all_trouble(reports, at)
+      and is_after_all_trouble(reports, at, freshness)
   }
 
   Entry.of(answer, replay(reports, freshness), now, freshness)
@@ -54,7 +62,7 @@ pub fn replay(reports: [Report], freshness: Duration) -> Evidence {
   // than every report of trouble that was ever heard.
   claim if result.status() == :in_service {
     any earlier: Moment {
-      is_after_all_trouble(reports, earlier)
+      is_after_all_trouble(reports, earlier, freshness)
         and shows_service(reports, earlier, freshness)
         and any report in reports {
           report.seen.observed_at > earlier and is_healthy_and_recent(report, freshness)
@@ -71,7 +79,7 @@ pub fn replay(reports: [Report], freshness: Duration) -> Evidence {
   claim if result.status() == :in_service {
     result.last_healthy is some(at)
       and shows_service(reports, at, freshness)
-      and is_after_all_trouble(reports, at)
+      and is_after_all_trouble(reports, at, freshness)
   }
 
   var evidence = Evidence.new()
