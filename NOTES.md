@@ -6,9 +6,11 @@ The spec is silent on these. Each says what the worker does until the owner deci
 - **Does a region that was never seen to be out need two confirmations too?** Yes. It's `unknown`
   until then, since a worker that has just started can't tell that there was no outage.
 - **What does a date in the future mean?** Good service that's dated over 10 seconds ahead doesn't
-  count. Trouble always counts, at its own date, but at most an hour ahead of when it was heard. So
-  a feed whose clock runs fast can't clear an outage with its older reports, and one mistyped year
-  holds an outage for an hour and not for ever.
+  count. Trouble always counts, at its own date, since it may be our clock that's slow. But if it's
+  still over an hour ahead when the feed gives a recent observation, it's moved to an hour ahead of
+  then. So one mistyped year holds an outage for an hour and not for ever. The cost is that a feed
+  whose clock is over an hour fast could clear an outage with old reports, if it lagged by just as
+  much for a whole hour. The alternative is to hold the outage until the trouble's own date.
 - **Should a notice go out when the state can't be saved?** It doesn't, and the worker logs that and
   tries again in the next round. Otherwise a restart could forget a published outage. The cost is
   that the public notice isn't updated while the disk is full.
@@ -36,7 +38,7 @@ The spec is silent on these. Each says what the worker does until the owner deci
   trouble, new or old. Any report of trouble is then an outage, and starts the count over.
 - Observations are judged to be recent when the round closes. A status that was reached then doesn't
   expire, and only becomes unconfirmed, even if the publisher first gets it in a later round.
-- For trouble that's dated over an hour ahead, `as_of` is an hour after it was last heard.
+- An outage's `as_of` is never over an hour after the notice's `issued_at`, whatever its feed says.
 - Any failure of a feed is retried, including a 4xx, a redirect and a body that can't be read or is
   over 16 MiB. A stale observation is an answer, and isn't retried in that round.
 - A publication is retried after a 408, 429, 500, 502, 503, 504 or a broken connection. If it hasn't

@@ -81,10 +81,12 @@ notice's own `status` is `outage` if any region's is, and otherwise `unknown` if
 - A report that's no later than the last trouble changes nothing, unless a date that the worker has
   kept is too far ahead of the clock (see NOTES.md).
 - After any reports in any order, a region that's `in_service` has two healthy observations that are
-  later than all the trouble it ever reported. Trouble that's dated over an hour ahead counts as an
-  hour ahead. A region that has reported trouble never goes back to `unknown`.
-- An outage's `as_of` is the time of its latest trouble. For `in_service`, it's that of a real
-  healthy observation that's later than all trouble. That it's the latest one is only tested.
+  later than all the trouble it ever reported. There's one exception: trouble that's still over an
+  hour ahead when a later, recent report is heard counts as an hour ahead of then.
+- A region that has reported trouble never goes back to `unknown`.
+- An outage's `as_of` is the time of its latest trouble, if no trouble was ever over an hour ahead of
+  the clock. For `in_service`, it's that of a real healthy observation that's later than all trouble.
+  That it's the latest one is only tested.
 
 **A round**
 - The worker has one feed for each region in the file, and no name twice. A round has one answer for

@@ -30,14 +30,17 @@ pub fn Entry.of(answer: Answer, evidence: Evidence, now: Moment, freshness: Dura
 
   // region_history says which reports these times come from.
   claim if result.status == :unknown { result.as_of is none }
-  claim if result.status == :outage { result.as_of == evidence.last_trouble }
+  claim if result.status == :outage {
+    evidence.last_trouble is some(trouble) and result.as_of == min(trouble, now + 1h)
+  }
+
   claim if result.status == :in_service { result.as_of == evidence.last_healthy }
 
   status = evidence.status()
   confirmed = answer.seen is some(seen) and confirms(seen, status, now, freshness)
   as_of = match status {
     :unknown => none
-    :outage => evidence.last_trouble
+    :outage => evidence.last_trouble.map(at => min(at, now + region.max_trouble_lead))
     :in_service => evidence.last_healthy
   }
 

@@ -8,7 +8,7 @@ const max_clock_skew = 10s
 // How far ahead the date on a report of trouble is believed. Without a limit, one mistyped year
 // would hold an outage for ever. It's generous, so that a feed whose clock runs fast still has its
 // reports compared in the order that it made them.
-const max_trouble_lead = 1h
+pub const max_trouble_lead = 1h
 
 pub type Status = unknown | outage | in_service
 
@@ -65,9 +65,16 @@ pub fn Evidence.after(self, seen: Observation, now: Moment, freshness: Duration)
   }
 
   // New trouble starts the count over, unless two later observations have already cleared it.
-  claim if seen.power_out and result.last_trouble != @last_trouble {
-    result.status() == :outage and result.last_healthy is none
-      or @cleared_at is some(cleared) and cleared > min(seen.observed_at, now + 1h)
+  claim if seen.power_out
+      and (@last_trouble is none or @last_trouble is some(trouble) and seen.observed_at > trouble) {
+    result.last_trouble == seen.observed_at
+      and (result.status() == :outage and result.last_healthy is none
+        or @cleared_at is some(cleared) and cleared > seen.observed_at)
+  }
+
+  // Once a feed's dates agree with our clock, no trouble holds its outage for over an hour more.
+  claim if is_recent(seen.observed_at, now, freshness) and result.last_trouble is some(trouble) {
+    trouble - now <= 1h
   }
 
   // Trouble is only ever outweighed by two confirmations from between its own date and now.
@@ -80,6 +87,7 @@ pub fn Evidence.after(self, seen: Observation, now: Moment, freshness: Duration)
   // A report that's old news changes nothing, so fetching one again can't undo a confirmation.
   claim if @last_trouble is some(trouble)
       and seen.observed_at <= trouble
+      and trouble - now <= 1h
       and [@cleared_at, @last_healthy].all(kept => (kept else now) - now <= 10s) {
     result == self
   }
@@ -87,11 +95,23 @@ pub fn Evidence.after(self, seen: Observation, now: Moment, freshness: Duration)
   // Only trouble takes a region out of service, however old its confirmations grow.
   claim if @status() == :in_service and not seen.power_out { result.status() == :in_service }
 
-  if seen.power_out {
-    @after_trouble(min(seen.observed_at, now + max_trouble_lead), now)
+  // A date that's far ahead may be right, and our clock slow. A recent report shows that it isn't.
+  known = if is_recent(seen.observed_at, now, freshness) {
+    @with_trouble_by(now + max_trouble_lead)
   } else {
-    @after_healthy(seen.observed_at, now, freshness)
+    self
   }
+
+  if seen.power_out {
+    known.after_trouble(seen.observed_at, now)
+  } else {
+    known.after_healthy(seen.observed_at, now, freshness)
+  }
+}
+
+fn Evidence.with_trouble_by(self, latest: Moment) -> Evidence {
+  trouble = @last_trouble else return self
+  Evidence { ..self, last_trouble: min(trouble, latest) }
 }
 
 fn Evidence.is_after_trouble(self, at: Moment) -> Bool {

@@ -83,10 +83,11 @@ test "a feed whose clock runs fast can't clear an outage with its older reports"
   expect status_after([trouble(120, heard: 0), healthy(60), healthy(90)]) == :outage
 }
 
-test "trouble with a mistyped year holds an outage for an hour" {
+test "trouble with a mistyped year holds an outage for an hour from the next recent report" {
   mistyped = trouble(2_000_000_000, heard: 0)
-  expect status_after([mistyped, healthy(3600), healthy(3630)]) == :outage
-  expect status_after([mistyped, healthy(3601), healthy(3630)]) == :in_service
+  next = each(healthy(30), trouble(30))
+  expect status_after([mistyped, next, healthy(3630), healthy(3660)]) == :outage
+  expect status_after([mistyped, next, healthy(3631), healthy(3660)]) == :in_service
 }
 
 test "an observation from before the clock was set back doesn't block restoration" {
@@ -111,6 +112,6 @@ test "trouble that's heard while our clock is slow can't be cleared by older goo
   ]) == :outage
 }
 
-test "a feed whose clock runs hours fast can't clear an outage with its older reports" {
+test "trouble that's dated hours ahead isn't cleared by good service from just before it" {
   expect status_after([trouble(7200, heard: 0), healthy(7000), healthy(7030)]) == :outage
 }

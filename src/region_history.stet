@@ -32,20 +32,35 @@ spec fn is_after_all_trouble(reports: [Report], at: Moment, freshness: Duration)
   }
 }
 
-// Whether some report of trouble counts as being from the time `at`, and none from any later.
+// Whether some report of trouble has the date `at`, and none has a later one.
 spec fn is_last_trouble(reports: [Report], at: Moment) -> Bool {
-  any report in reports {
-    report.seen.power_out and at == min(report.seen.observed_at, report.heard + 1h)
+  any report in reports { report.seen.power_out and report.seen.observed_at == at }
+    and is_all_trouble_by(reports, at)
+}
+
+spec fn is_all_trouble_by(reports: [Report], latest: Moment) -> Bool {
+  every report in reports {
+    if report.seen.power_out { report.seen.observed_at <= latest }
   }
-    and every report in reports {
-      if report.seen.power_out { at >= min(report.seen.observed_at, report.heard + 1h) }
+}
+
+// Whether no trouble was over an hour ahead of the clock, when it was heard or at any later report.
+spec fn is_trouble_believable(reports: [Report]) -> Bool {
+  every j, later in reports {
+    every i in 0..=j {
+      if reports[i].seen.power_out { reports[i].seen.observed_at <= later.heard + 1h }
     }
+  }
 }
 
 // What a notice says of the region once all these reports have been heard.
 pub fn entry_after(reports: [Report], answer: Answer, now: Moment, freshness: Duration) -> Entry {
   // An outage is dated by its last trouble, and never by good service that hasn't cleared it.
-  claim if result.status == :outage { result.as_of is some(at) and is_last_trouble(reports, at) }
+  claim if result.status == :outage
+      and is_trouble_believable(reports)
+      and is_all_trouble_by(reports, now + 1h) {
+    result.as_of is some(at) and is_last_trouble(reports, at)
+  }
 
   // Good service is dated by a real healthy observation that's later than all trouble.
   claim if result.status == :in_service {
@@ -75,7 +90,10 @@ pub fn replay(reports: [Report], freshness: Duration) -> Evidence {
   claim if result.status() == :outage { reports.any(report => report.seen.power_out) }
 
   // The times that it keeps are those of real reports.
-  claim if result.last_trouble is some(at) { is_last_trouble(reports, at) }
+  claim if result.last_trouble is some(at) and is_trouble_believable(reports) {
+    is_last_trouble(reports, at)
+  }
+
   claim if result.status() == :in_service {
     result.last_healthy is some(at)
       and shows_service(reports, at, freshness)
@@ -84,11 +102,22 @@ pub fn replay(reports: [Report], freshness: Duration) -> Evidence {
 
   var evidence = Evidence.new()
   for index, next in reports {
-    invariant every report in reports[..index] {
-      if report.seen.power_out {
+    invariant every i in 0..index {
+      if reports[i].seen.power_out {
         evidence.last_trouble is some(last)
-          and last >= min(report.seen.observed_at, report.heard + 1h)
+          and (last >= reports[i].seen.observed_at or any j in i + 1..index {
+            was_recent(reports[j], freshness) and last >= reports[j].heard + 1h
+          })
       }
+    }
+
+    invariant if evidence.last_trouble is some(last) and is_trouble_believable(reports) {
+      any i in 0..index {
+        reports[i].seen.power_out and reports[i].seen.observed_at == last
+      }
+        and every i in 0..index {
+          if reports[i].seen.power_out { reports[i].seen.observed_at <= last }
+        }
     }
 
     invariant if evidence.last_healthy is some(at) { shows_service(reports, at, freshness) }
