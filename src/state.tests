@@ -85,3 +85,13 @@ test "a notice as JSON" {
       `{"name":"c","status":"unknown","confirmed":false,"as_of":null}]}`,
     ].join("")
 }
+
+test "trouble from the start of year 0 leaves the notice readable" {
+  seen = json.try_decode<Observation>(
+    `{"power_out": true, "observed_at": "0000-01-01T00:00:00+01:00"}`
+  ) else panic("this is valid RFC 3339")
+  var state = State.new()
+  issued = state.close_round([Answer { region: "a", seen }], at(0), 5m)
+  expect json.encode(issued)
+    .contains(`"status":"outage","confirmed":false,"as_of":"1970-01-01T00:00:00.000Z"`)
+}
