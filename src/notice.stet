@@ -28,6 +28,12 @@ pub fn Entry.of(answer: Answer, evidence: Evidence, now: Moment, freshness: Dura
       and region.is_recent(seen.observed_at, now, freshness)
       and result.status == if seen.power_out { :outage } else { :in_service })
 
+  // A feed can give trouble any date, but the notice has one that any publisher can read. Good
+  // service only counts if it's recent.
+  claim if result.status == :outage and now >= Moment.epoch() {
+    result.as_of is some(at) and Moment.epoch() <= at <= now + 1h
+  }
+
   // region_history says which reports these times come from.
   claim if result.status == :unknown { result.as_of is none }
   claim if result.status == :outage {
