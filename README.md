@@ -84,9 +84,10 @@ notice's own `status` is `outage` if any region's is, and otherwise `unknown` if
   later than all the trouble it ever reported. There's one exception: trouble that's still over an
   hour ahead when a later, recent report is heard counts as an hour ahead of then.
 - A region that has reported trouble never goes back to `unknown`.
-- An outage's `as_of` is the time of its latest trouble, if no trouble was ever over an hour ahead of
-  the clock. For `in_service`, it's that of a real healthy observation that's later than all trouble.
-  That it's the latest one is only tested.
+- An outage's `as_of` is the time of its latest trouble, if that's since 1970 and no trouble was ever
+  over an hour ahead of the clock. It's always between 1970 and an hour ahead.
+- For `in_service`, `as_of` is the time of a real healthy observation that's later than all trouble,
+  with the same exception. That it's the latest one is only tested.
 
 **A round**
 - The worker has one feed for each region in the file, and no name twice. A round has one answer for

@@ -37,7 +37,8 @@ pub fn Entry.of(answer: Answer, evidence: Evidence, now: Moment, freshness: Dura
   // region_history says which reports these times come from.
   claim if result.status == :unknown { result.as_of is none }
   claim if result.status == :outage {
-    evidence.last_trouble is some(trouble) and result.as_of == min(trouble, now + 1h)
+    evidence.last_trouble is some(trouble)
+      and result.as_of == max(Moment.epoch(), min(trouble, now + 1h))
   }
 
   claim if result.status == :in_service { result.as_of == evidence.last_healthy }
@@ -46,11 +47,15 @@ pub fn Entry.of(answer: Answer, evidence: Evidence, now: Moment, freshness: Dura
   confirmed = answer.seen is some(seen) and confirms(seen, status, now, freshness)
   as_of = match status {
     :unknown => none
-    :outage => evidence.last_trouble.map(at => min(at, now + region.max_trouble_lead))
+    :outage => evidence.last_trouble.map(at => publishable(at, now))
     :in_service => evidence.last_healthy
   }
 
   Entry { name: answer.region, status, confirmed, as_of }
+}
+
+fn publishable(trouble: Moment, now: Moment) -> Moment {
+  max(Moment.epoch(), min(trouble, now + region.max_trouble_lead))
 }
 
 fn confirms(seen: Observation, status: Status, now: Moment, freshness: Duration) -> Bool {

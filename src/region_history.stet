@@ -59,7 +59,9 @@ pub fn entry_after(reports: [Report], answer: Answer, now: Moment, freshness: Du
   claim if result.status == :outage
       and is_trouble_believable(reports)
       and is_all_trouble_by(reports, now + 1h) {
-    result.as_of is some(at) and is_last_trouble(reports, at)
+    any at: Moment {
+      is_last_trouble(reports, at) and result.as_of == max(Moment.epoch(), at)
+    }
   }
 
   // Good service is dated by a real healthy observation that's later than all trouble.
