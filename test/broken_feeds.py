@@ -1,0 +1,101 @@
+#!/usr/bin/env python3
+# Runs the built worker with hundreds of feeds that are all broken in the same way, as they would be
+# behind one gateway. They mustn't delay the notice or a stop, or keep the other feeds from it.
+import asyncio
+import contextlib
+import datetime
+import gzip
+import json
+import os
+import pathlib
+import subprocess
+import time
+
+INTERVAL, DEADLINE = 6, 3
+SLACK = 1  # for dropping the calls, saving and sending
+BROKEN = [f"broken-{number}" for number in range(300)]
+WORKING = [f"working-{number}" for number in range(20)]
+
+PORT = int(os.environ["PORT"])
+URL = f"http://127.0.0.1:{PORT}"
+
+
+def response(body, headers=b""):
+    return b"HTTP/1.1 200 OK\r\n%scontent-length: %d\r\n\r\n%s" % (headers, len(body), body)
+
+
+# About `size` bytes of JSON that's slow to read and has no observation, in a thousandth of that.
+def zipped(size):
+    body = b'{"crews":[' + b"[]," * (size // 3) + b"[]]}"
+    return response(gzip.compress(body), b"content-encoding: gzip\r\n")
+
+
+REPLIES = {"/zipped-large": zipped(16_000_000)}
+
+
+class Services:
+    def begin(self):
+        self.notices = asyncio.Queue()
+        self.round_began = None
+
+    async def serve(self, reader, writer):
+        with contextlib.closing(writer):
+            with contextlib.suppress(ConnectionError, asyncio.IncompleteReadError):
+                while True:
+                    writer.write(await self.respond(reader))
+                    await writer.drain()
+
+    async def respond(self, reader):
+        head = (await reader.readuntil(b"\r\n\r\n")).decode().lower()
+        if head.startswith("put"):
+            length = int(head.split("content-length:")[1].split()[0])
+            self.notices.put_nowait(json.loads(await reader.readexactly(length)))
+            return response(b"")
+
+        self.round_began = self.round_began or time.monotonic()
+        path = head.split()[1]
+        if path != "/working":
+            return REPLIES[path]
+        now = datetime.datetime.now(datetime.timezone.utc).isoformat()
+        return response(json.dumps({"power_out": True, "observed_at": now}).encode())
+
+
+@contextlib.contextmanager
+def running_worker(broken_url):
+    regions = [{"name": name, "feed": broken_url} for name in BROKEN]
+    regions += [{"name": name, "feed": f"{URL}/working"} for name in WORKING]
+    pathlib.Path("regions.json").write_text(json.dumps(regions))
+    settings = {"PUBLISHER_URL": f"{URL}/notice", "PUBLISHER_TOKEN": "placeholder-token"}
+    timing = ["--interval", f"{INTERVAL}s", "--deadline", f"{DEADLINE}s"]
+    command = [os.environ["PROGRAM"], "regions.json", "state", *timing]
+    worker = subprocess.Popen(command, env={**os.environ, **settings}, stderr=subprocess.DEVNULL)
+    try:
+        yield worker
+    finally:
+        worker.kill()
+        worker.wait()
+
+
+async def expect_no_harm(services, broken_url):
+    print(broken_url, flush=True)
+    services.begin()
+    with running_worker(broken_url) as worker:
+        notice = await asyncio.wait_for(services.notices.get(), 10)
+        took = time.monotonic() - services.round_began
+        assert took <= DEADLINE + SLACK, f"the notice came {took:.1f} s after its round began"
+
+        confirmed = [entry["name"] for entry in notice["regions"] if entry["confirmed"]]
+        assert confirmed == WORKING, f"{len(confirmed)} of {len(WORKING)} working feeds were heard"
+
+        worker.terminate()
+        assert await asyncio.to_thread(worker.wait, 2) == 0
+
+
+async def main():
+    services = Services()
+    await asyncio.start_server(services.serve, "127.0.0.1", PORT, backlog=1024)
+    for path in REPLIES:
+        await expect_no_harm(services, URL + path)
+
+
+asyncio.run(main())
