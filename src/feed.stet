@@ -16,6 +16,12 @@ pub fn Feed.new(region: Str, url: Url) -> Feed {
 // Asks until the feed gives an observation, or else fails with the last error by the task's
 // deadline. The client's own retries wouldn't cover an answer that can't be read.
 pub fn Feed.ask(self) -> Observation {
+  // No reply can cost much time or memory, since every feed may send the same at once.
+  claim before web.Client.request(_, _, call) { call.max_body <= 64 * 1024 }
+
+  // An observation comes only from a call with that limit.
+  claim if succeeds { web.Client.request returned _ }
+
   var retries = backoff.Backoff.new(Int.max_value(), first_retry_delay, max_retry_delay)
   loop {
     return @api.get_json<Observation>("/") catch e {

@@ -30,7 +30,11 @@ def zipped(size):
     return response(gzip.compress(body), b"content-encoding: gzip\r\n")
 
 
-REPLIES = {"/zipped-large": zipped(16_000_000)}
+REPLIES = {
+    "/zipped-large": zipped(16_000_000),
+    "/zipped-within-limit": zipped(65_000),
+    "/long-head": response(b"", b"a: b\r\n" * 40_000),
+}
 
 
 class Services:
