@@ -40,7 +40,7 @@ The spec is silent on these. Each says what the worker does until the owner deci
   expire, and only becomes unconfirmed, even if the publisher first gets it in a later round.
 - An outage's `as_of` is kept between 1970 and an hour after `issued_at`, whatever its feed says.
 - Any failure of a feed is retried, including a 4xx, a redirect and a body that can't be read or is
-  over 16 MiB. A stale observation is an answer, and isn't retried in that round.
+  over 64 KiB. A stale observation is an answer, and isn't retried in that round.
 - A publication is retried after a 408, 429, 500, 502, 503, 504 or a broken connection. If it hasn't
   got through by its deadline, it's dropped for the next round's notice.
 - Retries wait 250 ms at first, doubling up to 2 s, less some jitter, or longer if Retry-After asks.

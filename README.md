@@ -35,7 +35,8 @@ for a bad setting, and with 1 if the state folder is in use, damaged or can't be
 ## The services
 **A feed** answers a GET with a 2xx and this body. The time is RFC 3339, and says when the power was
 observed, not when the feed was asked. A feed has to observe more often than the freshness limit, or
-its region can never be restored.
+its region can never be restored. Other fields are ignored, but the body can be at most 64 KiB, once
+it's unzipped.
 
 ```json
 {"power_out": true, "observed_at": "2027-01-15T08:00:10Z"}
@@ -93,6 +94,7 @@ notice's own `status` is `outage` if any region's is, and otherwise `unknown` if
 - The worker has one feed for each region in the file, and no name twice. A round has one answer for
   each, and its notice one entry for each, in the file's order. That each feed is called at its own
   URL, and that its reply is read correctly, is only tested.
+- Every call to a feed has the 64 KiB limit on its reply.
 - Each region takes in its own answer and no other, by the rules above. One with no answer keeps its
   status and is unconfirmed. `confirmed` and the headline are as described above.
 - What's recent is judged by `--freshness`, and by a time that's read after the feeds are done.
@@ -117,13 +119,15 @@ which counts as damaged if it keeps a confirmation that's no later than its regi
 Everything about calls and time: reading the feeds and the settings, retries, `--interval` and
 `--deadline`, hung feeds, stopping, and that a retry carries the same notice and number. These tests
 run the whole worker against fake services, with simulated kills, power cuts, disk faults and lost
-or late calls. Two scripts run the built program over real sockets. No test uses real https.
+or late calls. Three scripts run the built program over real sockets. No test uses real https.
 
 - test/storm.py takes 500 feeds through an outage, a kill and a recovery.
 - test/many_feeds.py has 5,000 feeds, 2,000 of them hung. Every working feed has to be heard, and
   the notice has to arrive within a second of the deadline, though the worker is frozen for 2
   seconds as it starts its calls, and nobody reads its log. It's skipped if it can't open 5,064
   files.
+- test/broken_feeds.py has 300 feeds that all send the same costly reply. The other feeds have to be
+  heard, and the notice has to be on time.
 
 That a late retry doesn't replace a newer notice is tested against a fake that follows the table
 above, and depends on the real service following it too.

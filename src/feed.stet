@@ -6,6 +6,9 @@ import ./region { Observation }
 const first_retry_delay = 250ms
 const max_retry_delay = 2s
 
+// An observation is under 100 bytes, so this leaves plenty of room for fields that we don't read.
+const max_reply_bytes = 64 * 1024
+
 pub type Feed { pub readonly region: Text, api: web.Client }
 
 pub fn Feed.new(region: Str, url: Url) -> Feed {
@@ -22,9 +25,16 @@ pub fn Feed.ask(self) -> Observation {
   // An observation comes only from a call with that limit.
   claim if succeeds { web.Client.request returned _ }
 
+  call = web.Request {
+    headers: [("accept", "application/json")],
+    max_body: max_reply_bytes,
+    allow_close_delimited: true,
+    decompress: true,
+  }
+
   var retries = backoff.Backoff.new(Int.max_value(), first_retry_delay, max_retry_delay)
   loop {
-    return @api.get_json<Observation>("/") catch e {
+    return @api.request("/", call).parse_json<Observation>() catch e {
       if retries.wait(at_least: e.wait()) { continue }
       fail e
     }

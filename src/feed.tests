@@ -32,6 +32,16 @@ test "a failure of any kind is retried, and is never taken for good service" {
   expect http.sent.size == 3
 }
 
+test "a reply of 64 KiB is read, and a larger one is retried" {
+  (size, calls) = each((65_536, 1), (65_537, 2))
+  var http = web.FakeHttp {
+    replies: [web.reply(200, outage.pad_end(size)), web.reply(200, outage)],
+  }
+
+  with Http = edit http { expect ask_north().power_out }
+  expect http.sent.size == calls
+}
+
 test "retries slow down, and go on until the deadline" {
   var http = web.FakeHttp {}
   started = Clock.monotonic()
