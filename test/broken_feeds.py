@@ -11,7 +11,7 @@ import pathlib
 import subprocess
 import time
 
-INTERVAL, DEADLINE = 6, 3
+DEADLINE = 3
 SLACK = 1  # for dropping the calls, saving and sending
 BROKEN = [f"broken-{number}" for number in range(300)]
 WORKING = [f"working-{number}" for number in range(20)]
@@ -65,14 +65,14 @@ class Services:
 
 
 @contextlib.contextmanager
-def running_worker(broken_url):
+def running_worker(broken_url, deadline=DEADLINE, log=subprocess.DEVNULL):
     regions = [{"name": name, "feed": broken_url} for name in BROKEN]
     regions += [{"name": name, "feed": f"{URL}/working"} for name in WORKING]
     pathlib.Path("regions.json").write_text(json.dumps(regions))
     settings = {"PUBLISHER_URL": f"{URL}/notice", "PUBLISHER_TOKEN": "placeholder-token"}
-    timing = ["--interval", f"{INTERVAL}s", "--deadline", f"{DEADLINE}s"]
+    timing = ["--interval", f"{deadline * 2}s", "--deadline", f"{deadline}s"]
     command = [os.environ["PROGRAM"], "regions.json", "state", *timing]
-    worker = subprocess.Popen(command, env={**os.environ, **settings}, stderr=subprocess.DEVNULL)
+    worker = subprocess.Popen(command, env={**os.environ, **settings}, stderr=log)
     try:
         yield worker
     finally:
@@ -95,11 +95,24 @@ async def expect_no_harm(services, broken_url):
         assert await asyncio.to_thread(worker.wait, 2) == 0
 
 
+# Nobody reads the log, and each round adds a line for every broken feed. Its pipe soon fills.
+async def expect_rounds_despite_full_log(services):
+    print("a full log", flush=True)
+    services.begin()
+    with running_worker(f"{URL}/zipped-large", deadline=0.5, log=subprocess.PIPE) as worker:
+        for _ in range(8):
+            await asyncio.wait_for(services.notices.get(), 5)
+
+        worker.terminate()
+        assert await asyncio.to_thread(worker.wait, 2) == 0
+
+
 async def main():
     services = Services()
     await asyncio.start_server(services.serve, "127.0.0.1", PORT, backlog=1024)
     for path in REPLIES:
         await expect_no_harm(services, URL + path)
+    await expect_rounds_despite_full_log(services)
 
 
 asyncio.run(main())
