@@ -26,6 +26,7 @@ The spec is silent on these. Each says what the worker does until the owner deci
 3. Every notice lists every region. One that missed the deadline has its last known status, and is
    marked as unconfirmed.
 4. A hung feed never holds the notice past the deadline, or keeps another feed from being heard.
+   A log that nobody reads doesn't hold it up either.
 5. A retried publication never replaces a newer one.
 6. When told to stop, the worker cancels its calls and exits promptly.
 
@@ -47,9 +48,9 @@ The spec is silent on these. Each says what the worker does until the owner deci
   A call that hangs is left open until the deadline, so that a slow service still gets through.
 - Every round publishes, even if nothing changed. A round that's stopped saves what it heard, and
   publishes nothing. If that save hangs, the signal ends the worker after 3 seconds.
-- A round's missing and stale reports are logged after its notice is sent, so that a slow log can't
-  delay it. If nobody reads the log and its pipe fills, that does hold up the next round, and a stop
-  can take 5 seconds.
+- A round's missing and stale reports are logged after its notice is sent. If the log's pipe isn't
+  being read, up to 1 MB of lines wait for it, and later ones are dropped and counted. Those that
+  are still waiting at a stop are lost.
 - All of a round's feeds share one deadline, which counts from the round's start.
 - A notice's number is the time in milliseconds, or one more than the last if that's greater.
 - With an empty state folder, every region starts as `unknown`, even if the public notice showed an

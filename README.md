@@ -127,7 +127,8 @@ or late calls. Three scripts run the built program over real sockets. No test us
   seconds as it starts its calls, and nobody reads its log. It's skipped if it can't open 5,064
   files.
 - test/broken_feeds.py has 300 feeds that all send the same costly reply. The other feeds have to be
-  heard, and the notice has to be on time.
+  heard, and the notice has to be on time. With the log's pipe full, rounds have to go on, and a
+  stop has to be prompt.
 
 That a late retry doesn't replace a newer notice is tested against a fake that follows the table
 above, and depends on the real service following it too.

@@ -5,7 +5,10 @@ must only panic explicitly
 
 import cli
 import client
+import exec
 import io
+import net
+import serving
 import sockets
 import ./config { Options }
 import ./publisher { Publisher }
@@ -35,6 +38,11 @@ fn configure(options: Options) -> Worker {
   }
 }
 
+// Otherwise the exit would wait several seconds for any lines that the log's reader hasn't taken.
+fn close_log() {
+  if Exec.standard_stream(:error) is :ok(log) { Net.close(log.into_owner()) }
+}
+
 fn main() -> u8 {
   options = cli.read<Options>("outage-notice") catch e { return cli.report(e) }
   worker = configure(options) catch e { return io.report(2, "outage-notice: {e}") }
@@ -44,10 +52,14 @@ fn main() -> u8 {
 
   var state = folder.load() catch e { return io.report(1, "outage-notice: {e}") }
 
+  // From here on, a log that isn't being read loses lines, and doesn't block the worker.
+  _serving = serving.begin()
+
   // The worker logs a failure once for each round, and the client would log every attempt.
   with Http = client.new_pool(quiet: true) {
     _ = sockets.until_signal([:term, :int], stop_grace, () => worker.run(folder, edit state))
   }
 
+  close_log()
   0
 }

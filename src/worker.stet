@@ -62,7 +62,7 @@ fn Worker.run_round(self, folder: StateFolder, edit state: State) {
     Worker.ask_all called and after Worker.ask_all(_) returned _ { Clock.now returned now }
   }
 
-  // Writing to the log can block, and there may be a line for every feed, so those come last.
+  // Writing to the log takes time, and there may be a line for every feed, so those come last.
   claim before StateFolder.save(_, _) { Log.line never called }
   claim before Publisher.publish(_, _, _) { Log.line never called }
 
