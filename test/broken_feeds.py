@@ -8,10 +8,12 @@ import gzip
 import json
 import os
 import pathlib
+import re
+import socket
 import subprocess
 import time
 
-DEADLINE = 3
+DEADLINE = 4
 SLACK = 1  # for dropping the calls, saving and sending
 BROKEN = [f"broken-{number}" for number in range(300)]
 WORKING = [f"working-{number}" for number in range(20)]
@@ -20,8 +22,8 @@ PORT = int(os.environ["PORT"])
 URL = f"http://127.0.0.1:{PORT}"
 
 
-def response(body, headers=b""):
-    return b"HTTP/1.1 200 OK\r\n%scontent-length: %d\r\n\r\n%s" % (headers, len(body), body)
+def response(body, headers=b"", status=b"200 OK"):
+    return b"HTTP/1.1 %s\r\n%scontent-length: %d\r\n\r\n%s" % (status, headers, len(body), body)
 
 
 # About `size` bytes of JSON that's slow to read and has no observation, in a thousandth of that.
@@ -60,10 +62,33 @@ class Services:
         path = head.split()[1]
         if path != "/working":
             return REPLIES[path]
+
+        # A working feed needs a new connection once the broken ones have had time to take theirs.
+        if time.monotonic() - self.round_began < 1:
+            return response(b"", b"retry-after: 2\r\nconnection: close\r\n", b"503 Busy")
         now = datetime.datetime.now(datetime.timezone.utc).isoformat()
         return response(json.dumps({"power_out": True, "observed_at": now}).encode())
 
 
+# A port that never answers an attempt to connect, since its queue is full.
+@contextlib.contextmanager
+def silent_port(host, family):
+    with socket.create_server((host, PORT + 1), family=family, backlog=0):
+        with socket.create_connection((host, PORT + 1)):
+            yield
+
+
+def has_ipv6():
+    with contextlib.suppress(OSError), socket.create_server(("::1", 0), family=socket.AF_INET6):
+        return True
+    return False
+
+
+def with_open_files(count, command):
+    return ["sh", "-c", f'ulimit -n {count} && exec "$@"', "sh", *command]
+
+
+# The worker gets just as many open files as it asks for.
 @contextlib.contextmanager
 def running_worker(broken_url, deadline=DEADLINE, log=subprocess.DEVNULL):
     regions = [{"name": name, "feed": broken_url} for name in BROKEN]
@@ -72,7 +97,10 @@ def running_worker(broken_url, deadline=DEADLINE, log=subprocess.DEVNULL):
     settings = {"PUBLISHER_URL": f"{URL}/notice", "PUBLISHER_TOKEN": "placeholder-token"}
     timing = ["--interval", f"{deadline * 2}s", "--deadline", f"{deadline}s"]
     command = [os.environ["PROGRAM"], "regions.json", "state", *timing]
-    worker = subprocess.Popen(command, env={**os.environ, **settings}, stderr=log)
+    env = {**os.environ, **settings}
+    refusal = subprocess.run(with_open_files(100, command), env=env, capture_output=True, timeout=30)
+    needed = int(re.search(rb"need (\d+) open files", refusal.stderr)[1])
+    worker = subprocess.Popen(with_open_files(needed, command), env=env, stderr=log)
     try:
         yield worker
     finally:
@@ -113,6 +141,14 @@ async def main():
     for path in REPLIES:
         await expect_no_harm(services, URL + path)
     await expect_rounds_despite_full_log(services)
+
+    if not has_ipv6():
+        pathlib.Path(os.environ["SKIP_FILE"]).write_text("its last case needs IPv6 on loopback")
+        return
+
+    # This name has both addresses.
+    with silent_port("127.0.0.1", socket.AF_INET), silent_port("::1", socket.AF_INET6):
+        await expect_no_harm(services, f"http://feed.localhost:{PORT + 1}")
 
 
 asyncio.run(main())
