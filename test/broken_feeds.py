@@ -142,6 +142,12 @@ async def main():
         await expect_no_harm(services, URL + path)
     await expect_rounds_despite_full_log(services)
 
+    # A call can hang at each of its stages. many_feeds.py has those that wait for a reply.
+    with silent_port("127.0.0.1", socket.AF_INET):
+        await expect_no_harm(services, f"http://127.0.0.1:{PORT + 1}")
+    with socket.create_server(("127.0.0.1", PORT + 2), backlog=1024):  # It never shakes hands.
+        await expect_no_harm(services, f"https://127.0.0.1:{PORT + 2}")
+
     if not has_ipv6():
         pathlib.Path(os.environ["SKIP_FILE"]).write_text("its last case needs IPv6 on loopback")
         return
