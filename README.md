@@ -20,8 +20,8 @@ out/outage-notice regions.json data
 
 The worker keeps its state in the folder that you name, here `data`. Keep that folder between runs,
 since it's how outages are remembered, and keep the regions file outside it. PUBLISHER_URL has to be
-https, or on this machine. The hard limit on open files (`ulimit -Hn`) has to be at least 64 more
-than the number of regions, since every feed may hang at once.
+https, or on this machine. The hard limit on open files (`ulimit -Hn`) has to be at least 64, plus 5
+for each feed, or 1 if its URL has a numeric address, since every feed may hang at once.
 
 | Option | Default | Meaning |
 |-|-|-|
@@ -119,16 +119,17 @@ which counts as damaged if it keeps a confirmation that's no later than its regi
 Everything about calls and time: reading the feeds and the settings, retries, `--interval` and
 `--deadline`, hung feeds, stopping, and that a retry carries the same notice and number. These tests
 run the whole worker against fake services, with simulated kills, power cuts, disk faults and lost
-or late calls. Three scripts run the built program over real sockets. No test uses real https.
+or late calls. Three scripts run the built program over real sockets. No test completes an https call.
 
 - test/storm.py takes 500 feeds through an outage, a kill and a recovery.
 - test/many_feeds.py has 5,000 feeds, 2,000 of them hung. Every working feed has to be heard, and
   the notice has to arrive within a second of the deadline, though the worker is frozen for 2
   seconds as it starts its calls, and nobody reads its log. It's skipped if it can't open 5,064
   files.
-- test/broken_feeds.py has 300 feeds that all send the same costly reply. The other feeds have to be
-  heard, and the notice has to be on time. With the log's pipe full, rounds have to go on, and a
-  stop has to be prompt.
+- test/broken_feeds.py has 300 feeds that all send the same costly reply, or all hang while they
+  connect, with only as many open files as the worker asks for. The other feeds have to be heard,
+  and the notice has to be on time. With the log's pipe full, rounds have to go on, and a stop has
+  to be prompt. No test has a name with over two addresses, or a lookup that hangs.
 
 That a late retry doesn't replace a newer notice is tested against a fake that follows the table
 above, and depends on the real service following it too.

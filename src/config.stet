@@ -47,7 +47,6 @@ pub fn load_feeds() -> FeedList {
   regions =
     settings.load(() => settings.read_json<List<Region>>(cli.given<Options>().regions.path()))
   if regions.is_empty() { fail settings.invalid("REGIONS", "there are no regions") }
-  check_open_file_limit(regions.size)
 
   var names = Set<Text>(), feeds = List<Feed>()
   for index, region in regions {
@@ -63,13 +62,14 @@ pub fn load_feeds() -> FeedList {
     })
   }
 
+  check_open_file_limit(feeds)
   FeedList { all: feeds }
 }
 
-// Every feed may hang with its connection open. If those ran out, the others would go unheard.
-fn check_open_file_limit(feed_count: Size) {
+// Every feed may hang with its connections open. If those ran out, the others would go unheard.
+fn check_open_file_limit(feeds: [Feed]) {
   :ok(limit, _) = Process.resource_limit(:files) else return  // This system doesn't have one.
-  needed = feed_count + spare_files
+  needed = feeds.sum(feed => feed.open_files) + spare_files
   if limit < needed {
     fail settings.invalid("REGIONS", "these need {needed} open files, and `ulimit -n` is {limit}")
   }

@@ -9,11 +9,24 @@ const max_retry_delay = 2s
 // An observation is under 100 bytes, so this leaves plenty of room for fields that we don't read.
 const max_reply_bytes = 64 * 1024
 
-pub type Feed { pub readonly region: Text, api: web.Client }
+// A call to a host name tries up to four of its addresses at once, and may be looking up more.
+const open_files_for_name = 5
+
+pub type Feed {
+  pub readonly region: Text,
+  // The most that a call to this feed has open at once.
+  pub readonly open_files: Int where 1 <= it <= open_files_for_name,
+  api: web.Client,
+}
 
 pub fn Feed.new(region: Str, url: Url) -> Feed {
   // An attempt may take all the time that's left, so a feed that's merely slow is still heard.
-  Feed { region, api: web.Client { site: web.site(url), timeout: forever } }
+  api = web.Client { site: web.site(url), timeout: forever }
+  Feed { region, open_files: if has_numeric_host(url) { 1 } else { open_files_for_name }, api }
+}
+
+fn has_numeric_host(url: Url) -> Bool {
+  Url.raw_parts(Str(url))?.host is some(host) and Url.host_kind(host) is some(:v4(_) | :v6(_, _))
 }
 
 // Asks until the feed gives an observation, or else fails with the last error by the task's

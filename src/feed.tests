@@ -55,3 +55,9 @@ test "a feed that asks for a wait past the deadline is left alone" {
   with Http = edit http { expect ask_north() fails error.Error { .. } }
   expect http.sent.size == 1
 }
+
+test "only a feed with a numeric address is counted as one open file" {
+  expect Feed.new("a", "http://192.0.2.1:8080/status").open_files == 1
+  expect Feed.new("a", "https://[2001:db8::1]/status").open_files == 1
+  expect Feed.new("a", "https://north.example/192.0.2.1").open_files == 5
+}
