@@ -298,6 +298,19 @@ test "polling goes on while the publisher is away" {
   })
 }
 
+test "a publisher that keeps failing is still retried in every round" {
+  with_services(() => {
+    set_peer("publisher", :status(each(429, 503)))
+    _ = start_command("{arguments} --interval 600ms --deadline 300ms")
+    wait(29.9s)  // A budget for retries would have run out by now.
+    for _ in 0..20 {
+      since = checkpoint()
+      wait(600ms)
+      expect since.outgoing_calls("PUT /notice").size >= 2
+    }
+  })
+}
+
 test "a slow publisher is left to answer until the deadline" {
   with_services(() => {
     set_peer("publisher", :slow(14s))
