@@ -36,6 +36,7 @@ pub fn Feed.ask(self) -> Observation {
   claim before web.Client.request(_, _, call) { call.max_body <= 64 * 1024 }
 
   // An observation comes only from a call with that limit.
+  claim never uses Http except [web.Client.request]
   claim if succeeds { web.Client.request returned _ }
 
   call = web.Request {
