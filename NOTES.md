@@ -17,6 +17,18 @@ The spec is silent on these. Each says what the worker does until the owner deci
 - **Should the worker run with too few open files for its regions?** It refuses to start, with exit
   code 2, and says how many it needs. Otherwise it would seem to work until a storm hung enough
   feeds to keep the rest from being heard.
+- **May a restoration be published late?** It is. If two fresh confirmations restore a region while
+  the publisher is away or the worker is stopping, the next notice shows it as `in_service`, however
+  old they are by then. If its feed has gone quiet, that's unconfirmed, as its last known status.
+  The alternative is to show the outage until a notice gets through with both still recent.
+- **How large may a feed's reply be?** 64 KiB. A larger one is a failure, so its region is
+  unconfirmed. Thousands of replies near that size can still make a notice a few seconds late, and
+  a higher limit would let fewer do so.
+- **What if the publisher holds a higher number than ours?** It refuses each notice with 409, which
+  is logged, until our clock passes that number. That takes a clock that ran ahead and then a lost
+  state folder. The alternative is for the 409 to give its number, and the worker to go on from it.
+- **Should the saved state have a checksum?** It has none. A file that's cut short is refused, but a
+  changed byte in a name or a date may go unnoticed. An older release couldn't read a file with one.
 
 ## Rules that must always hold
 1. An old report of good service never clears an outage, even after a restart.

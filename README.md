@@ -69,8 +69,8 @@ That's what keeps a delayed retry from replacing a newer notice.
 A region's `status` is `outage`, `in_service` or `unknown`, and `as_of` is the time of the
 observation behind it. It's `confirmed` if its feed answered in this round with a recent observation
 that agrees. So an outage with only one healthy observation so far is an unconfirmed `outage`. The
-notice's own `status` is `outage` if any region's is, and otherwise `unknown` if any region's is. It's
-`confirmed` only if every region is.
+notice's own `status` is `outage` if any region's is, and otherwise `unknown` if any region's is.
+It's `confirmed` only if every region is.
 
 ## What's proved
 **A region's status**
@@ -85,8 +85,8 @@ notice's own `status` is `outage` if any region's is, and otherwise `unknown` if
   later than all the trouble it ever reported. There's one exception: trouble that's still over an
   hour ahead when a later, recent report is heard counts as an hour ahead of then.
 - A region that has reported trouble never goes back to `unknown`.
-- An outage's `as_of` is the time of its latest trouble, if that's since 1970 and no trouble was ever
-  over an hour ahead of the clock. It's always between 1970 and an hour ahead.
+- An outage's `as_of` is the time of its latest trouble, if that's since 1970 and no trouble was
+  ever over an hour ahead of the clock. It's always between 1970 and an hour ahead.
 - For `in_service`, `as_of` is the time of a real healthy observation that's later than all trouble,
   with the same exception. That it's the latest one is only tested.
 
@@ -114,12 +114,14 @@ The proofs rely on the claims of Stet's own libraries, and say nothing of how lo
 ## What's checked as it runs
 The options' limits and the limit on open files are checked at the start. So is the saved state,
 which counts as damaged if it keeps a confirmation that's no later than its region's last trouble.
+It has no checksum, so not all damage is noticed.
 
 ## What's only tested
 Everything about calls and time: reading the feeds and the settings, retries, `--interval` and
 `--deadline`, hung feeds, stopping, and that a retry carries the same notice and number. These tests
 run the whole worker against fake services, with simulated kills, power cuts, disk faults and lost
-or late calls. Three scripts run the built program over real sockets. No test completes an https call.
+or late calls. Three scripts run the built program over real sockets. No test completes an https
+call.
 
 - test/storm.py takes 500 feeds through an outage, a kill and a recovery.
 - test/many_feeds.py has 5,000 feeds, 2,000 of them hung. Every working feed has to be heard, and

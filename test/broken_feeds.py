@@ -98,7 +98,8 @@ def running_worker(broken_url, deadline=DEADLINE, log=subprocess.DEVNULL):
     timing = ["--interval", f"{deadline * 2}s", "--deadline", f"{deadline}s"]
     command = [os.environ["PROGRAM"], "regions.json", "state", *timing]
     env = {**os.environ, **settings}
-    refusal = subprocess.run(with_open_files(100, command), env=env, capture_output=True, timeout=30)
+    too_few = with_open_files(100, command)
+    refusal = subprocess.run(too_few, env=env, capture_output=True, timeout=30)
     needed = int(re.search(rb"need (\d+) open files", refusal.stderr)[1])
     worker = subprocess.Popen(with_open_files(needed, command), env=env, stderr=log)
     try:
