@@ -1,6 +1,6 @@
 // The combined notice, as it's sent to the publishing service.
 import json { Json }
-import ./region { Evidence, Observation, Status }
+import ./region { Evidence, Observation, Source, Status }
 
 pub data Notice {
   // Greater for each new notice. The publishing service keeps only the greatest.
@@ -13,7 +13,7 @@ pub data Notice {
 
 pub Notice is Json
 
-pub data Entry { name: Text, status: Status, confirmed: Bool, as_of: Moment? }
+pub data Entry { name: Text, status: Status, confirmed: Bool, as_of: Moment?, source: Source? }
 
 pub Entry is Json { writes_null = true }
 
@@ -35,13 +35,16 @@ pub fn Entry.of(answer: Answer, evidence: Evidence, now: Moment, freshness: Dura
   }
 
   // region_history says which reports these times come from.
-  claim if result.status == :unknown { result.as_of is none }
+  claim if result.status == :unknown { result.as_of is none and result.source is none }
   claim if result.status == :outage {
     evidence.last_trouble is some(trouble)
       and result.as_of == max(Moment.epoch(), min(trouble, now + 1h))
+      and result.source == evidence.trouble_source
   }
 
-  claim if result.status == :in_service { result.as_of == evidence.last_healthy }
+  claim if result.status == :in_service {
+    result.as_of == evidence.last_healthy and result.source == evidence.healthy_source
+  }
 
   status = evidence.status()
   confirmed = answer.seen is some(seen) and confirms(seen, status, now, freshness)
@@ -51,7 +54,13 @@ pub fn Entry.of(answer: Answer, evidence: Evidence, now: Moment, freshness: Dura
     :in_service => evidence.last_healthy
   }
 
-  Entry { name: answer.region, status, confirmed, as_of }
+  source: Source? = match status {
+    :unknown => none
+    :outage => evidence.trouble_source
+    :in_service => evidence.healthy_source
+  }
+
+  Entry { name: answer.region, status, confirmed, as_of, source }
 }
 
 fn publishable(trouble: Moment, now: Moment) -> Moment {

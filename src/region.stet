@@ -1,4 +1,4 @@
-// The rule that decides whether one region has power, from what its feed has reported.
+// The rule that decides whether one region has power, from what its feed and crews have reported.
 import bytes { Bytes }
 import json { Json }
 
@@ -12,6 +12,9 @@ pub const max_trouble_lead = 1h
 
 pub type Status = unknown | outage | in_service
 
+// Who made an observation.
+pub type Source = feed | crew
+
 // Two observations of a region are the same one if they say the same about the same moment.
 pub data Observation is Json { power_out: Bool, observed_at: Moment }
 
@@ -21,13 +24,16 @@ pub fn is_recent(observed_at: Moment, now: Moment, freshness: Duration) -> Bool 
   -max_clock_skew <= now - observed_at <= freshness
 }
 
-// All that has to be remembered of a region's observations. Each field is a time of observation.
+// All that has to be remembered of a region's observations. Each Moment is a time of observation.
 pub type Evidence {
   pub readonly last_trouble: Moment? = none,
   // The healthy observation that the next one may pair up with.
   pub readonly last_healthy: Moment? = none,
   // The earlier of the two healthy observations that last showed the region to be in service.
   pub readonly cleared_at: Moment? = none,
+  // Who made the observations behind `last_trouble` and `last_healthy`.
+  pub readonly trouble_source: Source = :feed,
+  pub readonly healthy_source: Source = :feed,
 }
   claim if @last_healthy is some(healthy) and @last_trouble is some(trouble) { healthy > trouble }
   claim if @cleared_at is some(cleared) and @last_trouble is some(trouble) { cleared > trouble }
@@ -41,8 +47,14 @@ pub fn Evidence.status(self) -> Status {
   if @last_trouble is none { :unknown } else { :outage }
 }
 
-// Returns the evidence once `seen` has been heard at the time `now`.
-pub fn Evidence.after(self, seen: Observation, now: Moment, freshness: Duration) -> Evidence {
+// Returns the evidence once `seen` has been heard from `source` at the time `now`.
+pub fn Evidence.after(
+  self,
+  seen: Observation,
+  source: Source,
+  now: Moment,
+  freshness: Duration,
+) -> Evidence {
   // Service is restored when, and only when, there are two separate healthy observations, both
   // recent and both later than the last trouble.
   claim if @status() != :in_service {
@@ -84,12 +96,14 @@ pub fn Evidence.after(self, seen: Observation, now: Moment, freshness: Duration)
     }
   }
 
-  // A report that's old news changes nothing, so fetching one again can't undo a confirmation.
+  // A report that's old news changes nothing, so fetching one again can't undo a confirmation. But
+  // a feed that has seen the very same trouble becomes its source.
   claim if @last_trouble is some(trouble)
       and seen.observed_at <= trouble
       and trouble - now <= 1h
       and [@cleared_at, @last_healthy].all(kept => (kept else now) - now <= 10s) {
-    result == self
+    is_same_trouble = source == :feed and seen.power_out and seen.observed_at == trouble
+    result == if is_same_trouble { Evidence { ..self, trouble_source: :feed } } else { self }
   }
 
   // Only trouble takes a region out of service, however old its confirmations grow.
@@ -103,9 +117,9 @@ pub fn Evidence.after(self, seen: Observation, now: Moment, freshness: Duration)
   }
 
   if seen.power_out {
-    known.after_trouble(seen.observed_at, now)
+    known.after_trouble(seen.observed_at, source, now)
   } else {
-    known.after_healthy(seen.observed_at, now, freshness)
+    known.after_healthy(seen.observed_at, source, now, freshness)
   }
 }
 
@@ -125,31 +139,57 @@ fn Evidence.has_future_confirmation(self, now: Moment) -> Bool {
     or @last_healthy is some(healthy) and healthy - now > max_clock_skew
 }
 
-fn Evidence.after_trouble(self, at: Moment, now: Moment) -> Evidence {
-  // The dates can't show that such a confirmation came after the trouble.
-  if @has_future_confirmation(now) {
-    return Evidence { last_trouble: max(at, @last_trouble else at) }
+fn Evidence.after_trouble(self, at: Moment, source: Source, now: Moment) -> Evidence {
+  trouble_source = if becomes_source(source, at, @last_trouble) { source } else { @trouble_source }
+  started_over = Evidence {
+    ..self,
+    last_trouble: max(at, @last_trouble else at),
+    trouble_source,
+    last_healthy: none,
+    cleared_at: none,
   }
 
-  if not @is_after_trouble(at) { return self }
+  // The dates can't show that such a confirmation came after the trouble.
+  if @has_future_confirmation(now) { return started_over }
+
+  if not @is_after_trouble(at) { return Evidence { ..self, trouble_source } }
 
   // A report that turns up late doesn't reopen an outage that two later observations have closed.
   if @cleared_at is some(cleared)
       and cleared > at
       and @last_healthy is some(healthy)
       and healthy > at {
-    return Evidence { ..self, last_trouble: at }
+    return Evidence { ..self, last_trouble: at, trouble_source }
   }
 
-  Evidence { last_trouble: at }
+  started_over
 }
 
-fn Evidence.after_healthy(self, at: Moment, now: Moment, freshness: Duration) -> Evidence {
+fn Evidence.after_healthy(
+  self,
+  at: Moment,
+  source: Source,
+  now: Moment,
+  freshness: Duration,
+) -> Evidence {
   if not is_recent(at, now, freshness) or not @is_after_trouble(at) { return self }
 
-  if @last_healthy is some(other) and other != at and is_recent(other, now, freshness) {
-    return Evidence { ..self, last_healthy: max(other, at), cleared_at: min(other, at) }
+  recent = if @last_healthy is some(kept) and is_recent(kept, now, freshness) { kept } else { none }
+  healthy_source = if becomes_source(source, at, recent) { source } else { @healthy_source }
+  if recent is some(other) and other != at {
+    return Evidence {
+      ..self,
+      last_healthy: max(other, at),
+      cleared_at: min(other, at),
+      healthy_source,
+    }
   }
 
-  Evidence { ..self, last_healthy: at }
+  Evidence { ..self, last_healthy: at, healthy_source }
+}
+
+// Whoever made the latest observation is its source. If both did, that's the feed.
+fn becomes_source(source: Source, at: Moment, latest: Moment?) -> Bool {
+  other = latest else return true
+  at > other or at == other and source == :feed
 }

@@ -3,7 +3,7 @@ const freshness = 5m
 fn at(seconds: Int) -> Moment { Moment.from_seconds(1_800_000_000 + seconds) }
 
 // An observation, and when it was heard.
-type Report { seen: Observation, heard: Moment }
+type Report { seen: Observation, heard: Moment, source: Source = :feed }
 
 fn trouble(observed: Int, heard: Int? = none) -> Report {
   seen = Observation { power_out: true, observed_at: at(observed) }
@@ -15,14 +15,18 @@ fn healthy(observed: Int, heard: Int? = none) -> Report {
   Report { seen, heard: at(heard else observed) }
 }
 
-fn status_after(reports: [Report]) -> Status {
+fn crew(report: Report) -> Report { Report { ..report, source: :crew } }
+
+fn evidence_after(reports: [Report]) -> Evidence {
   var evidence = Evidence.new()
   for report in reports {
-    evidence = evidence.after(report.seen, report.heard, freshness)
+    evidence = evidence.after(report.seen, report.source, report.heard, freshness)
   }
 
-  evidence.status()
+  evidence
 }
+
+fn status_after(reports: [Report]) -> Status { evidence_after(reports).status() }
 
 test "a new region is unknown until it has trouble or two healthy observations" {
   expect status_after([]) == :unknown
@@ -114,4 +118,40 @@ test "trouble that's heard while our clock is slow can't be cleared by older goo
 
 test "trouble that's dated hours ahead isn't cleared by good service from just before it" {
   expect status_after([trouble(7200, heard: 0), healthy(7000), healthy(7030)]) == :outage
+}
+
+// ## Crews
+
+test "two crew reports restore a region, and so does one with the feed's" {
+  expect status_after([trouble(0), crew(healthy(30))]) == :outage
+  expect status_after([trouble(0), crew(healthy(30)), crew(healthy(60))]) == :in_service
+  expect status_after([trouble(0), crew(healthy(30)), healthy(60)]) == :in_service
+  expect status_after([trouble(0), healthy(30), crew(healthy(60))]) == :in_service
+}
+
+test "observations of the same moment count once, whoever made them" {
+  expect status_after([trouble(0), crew(healthy(30)), each(healthy(30), crew(healthy(30)))])
+    == :outage
+}
+
+test "a crew's good service counts only if it's recent and later than all trouble" {
+  expect status_after([trouble(0), crew(healthy(30, heard: 331)), healthy(331)]) == :outage
+  expect status_after([trouble(50), crew(healthy(50)), healthy(60)]) == :outage
+}
+
+test "crews can restore a region whose feed mistyped a year and then died" {
+  start = [trouble(2_000_000_000, heard: 0), crew(healthy(30))]
+  expect status_after(start + [crew(healthy(3630)), crew(healthy(3660))]) == :outage
+  expect status_after(start + [crew(healthy(3631)), crew(healthy(3660))]) == :in_service
+}
+
+test "the source is whoever made the latest observation, and the feed if both did" {
+  (crew_at, expected) = each((29, Source.feed), (30, Source.feed), (31, Source.crew))
+  troubles = [trouble(30), crew(trouble(crew_at))]
+  expect evidence_after(troubles).trouble_source == expected
+  expect evidence_after(troubles.reversed()).trouble_source == expected
+
+  confirmations = [healthy(30), crew(healthy(crew_at))]
+  expect evidence_after(confirmations).healthy_source == expected
+  expect evidence_after(confirmations.reversed()).healthy_source == expected
 }

@@ -1,9 +1,9 @@
 // What holds of a region after any reports at all, however late, repeated or out of order. This is
 // only for the prover. It speaks of the reports themselves, and not of what Evidence keeps of them.
 import ./notice { Answer, Entry }
-import ./region { Evidence, Observation }
+import ./region { Evidence, Observation, Source }
 
-pub data Report { seen: Observation, heard: Moment }
+pub data Report { seen: Observation, source: Source, heard: Moment }
 
 spec fn was_recent(report: Report, freshness: Duration) -> Bool {
   -10_000_000 <= report.heard.micros() - report.seen.observed_at.micros() <= freshness.micros()
@@ -129,7 +129,7 @@ pub fn replay(reports: [Report], freshness: Duration) -> Evidence {
       }
     }
 
-    evidence = evidence.after(next.seen, next.heard, freshness)
+    evidence = evidence.after(next.seen, next.source, next.heard, freshness)
   }
 
   evidence
@@ -148,8 +148,8 @@ pub proof fn two_confirmations_restore(
   require if evidence.last_trouble is some(trouble) { first.seen.observed_at > trouble }
 
   claim evidence
-      .after(first.seen, first.heard, freshness)
-      .after(second.seen, second.heard, freshness)
+      .after(first.seen, first.source, first.heard, freshness)
+      .after(second.seen, second.source, second.heard, freshness)
       .status()
     == :in_service
 }

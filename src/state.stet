@@ -48,7 +48,8 @@ pub fn State.close_round(edit self, answers: [Answer], now: Moment, freshness: D
   // A region that answered has that answer added to its evidence, and no other.
   claim every answer in answers {
     if answer.seen is some(seen) {
-      @evidence(answer.region) == (old self).evidence(answer.region).after(seen, now, freshness)
+      @evidence(answer.region)
+        == (old self).evidence(answer.region).after(seen, :feed, now, freshness)
     }
   }
 
@@ -57,7 +58,7 @@ pub fn State.close_round(edit self, answers: [Answer], now: Moment, freshness: D
       was = (old self).evidence(other.region)
       @evidence(other.region)
         == if i < index and other.seen is some(seen) {
-          was.after(seen, now, freshness)
+          was.after(seen, :feed, now, freshness)
         } else {
           was
         }
@@ -76,7 +77,7 @@ pub fn State.close_round(edit self, answers: [Answer], now: Moment, freshness: D
 
 fn State.hear(edit self, answer: Answer, now: Moment, freshness: Duration) {
   seen = answer.seen else return
-  @regions[answer.region] = @evidence(answer.region).after(seen, now, freshness)
+  @regions[answer.region] = @evidence(answer.region).after(seen, :feed, now, freshness)
 }
 
 spec fn has_distinct_regions(answers: [Answer]) -> Bool {

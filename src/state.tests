@@ -1,3 +1,4 @@
+import codec
 import json
 import ./region { Observation }
 
@@ -80,9 +81,11 @@ test "a notice as JSON" {
     == [
       `{"sequence":1800000030000,"issued_at":"2027-01-15T08:00:30.000Z",`,
       `"status":"outage","confirmed":false,"regions":[`,
-      `{"name":"a","status":"outage","confirmed":true,"as_of":"2027-01-15T08:00:10.000Z"},`,
-      `{"name":"b","status":"in_service","confirmed":true,"as_of":"2027-01-15T08:00:20.000Z"},`,
-      `{"name":"c","status":"unknown","confirmed":false,"as_of":null}]}`,
+      `{"name":"a","status":"outage","confirmed":true,"as_of":"2027-01-15T08:00:10.000Z",`,
+      `"source":"feed"},`,
+      `{"name":"b","status":"in_service","confirmed":true,"as_of":"2027-01-15T08:00:20.000Z",`,
+      `"source":"feed"},`,
+      `{"name":"c","status":"unknown","confirmed":false,"as_of":null,"source":null}]}`,
     ].join("")
 }
 
@@ -94,4 +97,19 @@ test "trouble from the start of year 0 leaves the notice readable" {
   issued = state.close_round([Answer { region: "a", seen }], at(0), 5m)
   expect json.encode(issued)
     .contains(`"status":"outage","confirmed":false,"as_of":"1970-01-01T00:00:00.000Z"`)
+}
+
+// The release before crew reports saved this, with a out at 0 and on at 30, and b on at 0 and 30.
+const older_state = "8277012ef3644161835c7996a5a8bb1e8043622a1765061e00809828176506e04162835c7996a5"
+  + "a8bb1e8043622a176506e01e008098281765061d30c55c18a301"
+
+test "a state from before crew reports still opens, with the feed as its source" {
+  saved = codec.from_hex(older_state) else panic("this is hex")
+  var state = bytes.try_decode<State>(saved) else panic("an older state can be read")
+  issued = state.close_round([missed("a"), missed("b")], at(60), 5m)
+  expect issued.regions == [
+    Entry { name: "a", status: :outage, confirmed: false, as_of: at(0), source: :feed },
+    Entry { name: "b", status: :in_service, confirmed: false, as_of: at(30), source: :feed },
+  ]
+  expect state.round(90, [on("a", 90)]) == "in_service: a in_service"
 }
