@@ -18,6 +18,8 @@ pub type Source = feed | crew
 // Two observations of a region are the same one if they say the same about the same moment.
 pub data Observation is Json { power_out: Bool, observed_at: Moment }
 
+pub Observation is Bytes
+
 pub fn is_recent(observed_at: Moment, now: Moment, freshness: Duration) -> Bool {
   claim result == (-10_000_000 <= now.micros() - observed_at.micros() <= freshness.micros())
 
@@ -34,9 +36,16 @@ pub type Evidence {
   // Who made the observations behind `last_trouble` and `last_healthy`.
   pub readonly trouble_source: Source = :feed,
   pub readonly healthy_source: Source = :feed,
+  // The latest crew report, by its own time. While that says out, it holds the region.
+  pub readonly last_from_crew: Observation? = none,
 }
   claim if @last_healthy is some(healthy) and @last_trouble is some(trouble) { healthy > trouble }
   claim if @cleared_at is some(cleared) and @last_trouble is some(trouble) { cleared > trouble }
+
+  // A held region is an outage, with no good service to its credit.
+  claim if @last_from_crew is some(last) and last.power_out {
+    @last_trouble is not none and @last_healthy is none and @cleared_at is none
+  }
 
 pub Evidence is Bytes
 
@@ -46,6 +55,8 @@ pub fn Evidence.status(self) -> Status {
   if @cleared_at is not none { return :in_service }
   if @last_trouble is none { :unknown } else { :outage }
 }
+
+pub fn Evidence.is_held(self) -> Bool { @last_from_crew is some(last) and last.power_out }
 
 // Returns the evidence once `seen` has been heard from `source` at the time `now`.
 pub fn Evidence.after(
@@ -69,6 +80,7 @@ pub fn Evidence.after(
 
   // A healthy observation that counts isn't thrown away, so restoration is always within reach.
   claim if not seen.power_out
+      and not result.is_held()
       and is_recent(seen.observed_at, now, freshness)
       and (@last_trouble is none or @last_trouble is some(trouble) and seen.observed_at > trouble) {
     result.last_healthy is some(kept)
@@ -97,8 +109,10 @@ pub fn Evidence.after(
   }
 
   // A report that's old news changes nothing, so fetching one again can't undo a confirmation. But
-  // a feed that has seen the very same trouble becomes its source.
+  // a feed that has seen the very same trouble becomes its source, and a crew's latest report
+  // always decides the hold.
   claim if @last_trouble is some(trouble)
+      and not (source == :crew and @is_latest_from_crew(seen))
       and seen.observed_at <= trouble
       and trouble - now <= 1h
       and [@cleared_at, @last_healthy].all(kept => (kept else now) - now <= 10s) {
@@ -109,6 +123,17 @@ pub fn Evidence.after(
   // Only trouble takes a region out of service, however old its confirmations grow.
   claim if @status() == :in_service and not seen.power_out { result.status() == :in_service }
 
+  // Only a crew places or lifts a hold. Its latest report decides, and at equal times `out` wins.
+  claim result.last_from_crew == match @last_from_crew {
+    _ if source == :feed => @last_from_crew
+    some(last) if seen.observed_at < last.observed_at => last
+    some(last) if seen.observed_at == last.observed_at and last.power_out => last
+    else => seen
+  }
+
+  // A feed never clears a hold, and the report that lifts one doesn't restore service by itself.
+  claim if @is_held() { result.status() == :outage }
+
   // A date that's far ahead may be right, and our clock slow. A recent report shows that it isn't.
   known = if is_recent(seen.observed_at, now, freshness) {
     @with_trouble_by(now + max_trouble_lead)
@@ -116,7 +141,9 @@ pub fn Evidence.after(
     self
   }
 
-  if seen.power_out {
+  if source == :crew and known.is_latest_from_crew(seen) {
+    known.after_latest_from_crew(seen, now, freshness)
+  } else if seen.power_out {
     known.after_trouble(seen.observed_at, source, now)
   } else {
     known.after_healthy(seen.observed_at, source, now, freshness)
@@ -139,19 +166,31 @@ fn Evidence.has_future_confirmation(self, now: Moment) -> Bool {
     or @last_healthy is some(healthy) and healthy - now > max_clock_skew
 }
 
-fn Evidence.after_trouble(self, at: Moment, source: Source, now: Moment) -> Evidence {
-  trouble_source = if becomes_source(source, at, @last_trouble) { source } else { @trouble_source }
-  started_over = Evidence {
-    ..self,
-    last_trouble: max(at, @last_trouble else at),
-    trouble_source,
-    last_healthy: none,
-    cleared_at: none,
+fn Evidence.is_latest_from_crew(self, seen: Observation) -> Bool {
+  last = @last_from_crew else return true
+  seen.observed_at > last.observed_at
+    or seen.observed_at == last.observed_at and seen.power_out and not last.power_out
+}
+
+// Places a hold or lifts one, and then counts the report like any other.
+fn Evidence.after_latest_from_crew(
+  self,
+  seen: Observation,
+  now: Moment,
+  freshness: Duration,
+) -> Evidence {
+  if seen.power_out {
+    return Evidence { ..@started_over(seen.observed_at, :crew), last_from_crew: seen }
   }
 
-  // The dates can't show that such a confirmation came after the trouble.
-  if @has_future_confirmation(now) { return started_over }
+  Evidence { ..self, last_from_crew: seen }.after_healthy(seen.observed_at, :crew, now, freshness)
+}
 
+fn Evidence.after_trouble(self, at: Moment, source: Source, now: Moment) -> Evidence {
+  // The dates can't show that such a confirmation came after the trouble.
+  if @has_future_confirmation(now) { return @started_over(at, source) }
+
+  trouble_source = @trouble_source_after(at, source)
   if not @is_after_trouble(at) { return Evidence { ..self, trouble_source } }
 
   // A report that turns up late doesn't reopen an outage that two later observations have closed.
@@ -162,7 +201,21 @@ fn Evidence.after_trouble(self, at: Moment, source: Source, now: Moment) -> Evid
     return Evidence { ..self, last_trouble: at, trouble_source }
   }
 
-  started_over
+  @started_over(at, source)
+}
+
+fn Evidence.started_over(self, trouble: Moment, source: Source) -> Evidence {
+  Evidence {
+    ..self,
+    last_trouble: max(trouble, @last_trouble else trouble),
+    trouble_source: @trouble_source_after(trouble, source),
+    last_healthy: none,
+    cleared_at: none,
+  }
+}
+
+fn Evidence.trouble_source_after(self, at: Moment, source: Source) -> Source {
+  if becomes_source(source, at, @last_trouble) { source } else { @trouble_source }
 }
 
 fn Evidence.after_healthy(
@@ -172,7 +225,7 @@ fn Evidence.after_healthy(
   now: Moment,
   freshness: Duration,
 ) -> Evidence {
-  if not is_recent(at, now, freshness) or not @is_after_trouble(at) { return self }
+  if @is_held() or not is_recent(at, now, freshness) or not @is_after_trouble(at) { return self }
 
   recent = if @last_healthy is some(kept) and is_recent(kept, now, freshness) { kept } else { none }
   healthy_source = if becomes_source(source, at, recent) { source } else { @healthy_source }

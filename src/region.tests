@@ -155,3 +155,52 @@ test "the source is whoever made the latest observation, and the feed if both di
   expect evidence_after(confirmations).healthy_source == expected
   expect evidence_after(confirmations.reversed()).healthy_source == expected
 }
+
+test "a crew's trouble holds a region, whatever its feed says before or after" {
+  expect status_after([crew(trouble(0)), healthy(30), healthy(60)]) == :outage
+  expect status_after([healthy(30), healthy(60), crew(trouble(-9000, heard: 60))]) == :outage
+  expect status_after([crew(trouble(0)), trouble(30), healthy(60), healthy(90)]) == :outage
+
+  // Its date is older than trouble that has been cleared.
+  expect status_after([trouble(10), healthy(30), healthy(60), crew(trouble(0, heard: 90))])
+    == :outage
+}
+
+test "good service from before or during a hold doesn't count once it's lifted" {
+  expect status_after([healthy(30), crew(trouble(0, heard: 30)), crew(healthy(60))]) == :outage
+  expect status_after([crew(trouble(0)), healthy(30), healthy(40), crew(healthy(60))]) == :outage
+}
+
+test "the report that lifts a hold is the first confirmation, if it's recent" {
+  second = each(healthy(400), crew(healthy(400)))
+  expect status_after([crew(trouble(0)), crew(healthy(100, heard: 400)), second]) == :in_service
+  expect status_after([crew(trouble(0)), crew(healthy(99, heard: 400)), second]) == :outage
+}
+
+test "a later report lifts a hold, even if it's stale or the feed has later trouble" {
+  (trouble_at, on_at) = each((0, 1), (8990, 8980))
+  lifted = [crew(trouble(0)), trouble(trouble_at), crew(healthy(on_at, heard: 9000))]
+  expect status_after(lifted + [healthy(9000)]) == :outage
+  expect status_after(lifted + [healthy(9000), healthy(9030)]) == :in_service
+}
+
+test "a hold goes by the reports' times and not their order, and at equal times out wins" {
+  (on_at, is_held) = each((29, true), (30, true), (31, false))
+  reports = [crew(trouble(30, heard: 60)), crew(healthy(on_at, heard: 60))]
+  expect evidence_after(reports).is_held() == is_held
+  expect evidence_after(reports.reversed()).is_held() == is_held
+}
+
+test "a crew's trouble that's older than its latest report is like a feed's" {
+  start = [crew(healthy(30)), healthy(60)]
+  expect status_after(start + [crew(trouble(29, heard: 90))]) == :in_service
+
+  reopened = [crew(healthy(30)), crew(trouble(29, heard: 60)), healthy(60)]
+  expect status_after(reopened) == :outage
+  expect status_after(reopened + [healthy(90)]) == :in_service
+}
+
+test "good service that's heard again after a hold counts then" {
+  expect status_after([crew(trouble(0)), healthy(20), crew(healthy(30)), healthy(20, heard: 30)])
+    == :in_service
+}

@@ -135,7 +135,8 @@ pub fn replay(reports: [Report], freshness: Duration) -> Evidence {
   evidence
 }
 
-// No history leaves a region stuck: two healthy observations that meet the rule always restore it.
+// No history leaves a region stuck: two healthy observations that meet the rule always restore it,
+// unless a crew holds it and the first isn't that hold's end.
 pub proof fn two_confirmations_restore(
   evidence: Evidence,
   first: Report,
@@ -146,6 +147,9 @@ pub proof fn two_confirmations_restore(
   require is_healthy_and_recent(Report { ..first, heard: second.heard }, freshness)
   require first.seen.observed_at < second.seen.observed_at
   require if evidence.last_trouble is some(trouble) { first.seen.observed_at > trouble }
+  require if evidence.last_from_crew is some(last) and last.power_out {
+    first.source == :crew and first.seen.observed_at > last.observed_at
+  }
 
   claim evidence
       .after(first.seen, first.source, first.heard, freshness)
