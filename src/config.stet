@@ -11,17 +11,30 @@ const spare_files = 64
 
 // Keeps one public outage notice current. PUBLISHER_URL and PUBLISHER_TOKEN say where it goes.
 pub data Options {
-  regions: cli.File,         // a JSON list of each region's name and feed
-  state: cli.File,           // a folder for what has to outlast a restart
+  regions: cli.File?,        // a JSON list of each region's name and feed
+  state: cli.File?,          // a folder for what has to outlast a restart
   interval: Duration = 30s,  // the time from the start of one round to the next
   deadline: Duration = 10s,  // how long the feeds have to answer, and then the publisher
   freshness: Duration = 5m,  // how long an observation counts as recent
+  command: Command?,
 }
   where deadline > 0s, "--deadline has to be above zero",
     interval >= deadline * 2, "--interval has to be at least twice --deadline",
     freshness >= interval * 2, "--freshness has to be at least twice --interval"
 
-pub Options is cli.Cli { regions as "REGIONS", state as "STATE" }
+pub Options is cli.Cli { regions as "REGIONS", state as "STATE", command as "COMMAND" }
+
+// With no command, the program is the worker.
+pub type Command =
+  // record that a crew saw the power out or on
+  | report(regions: cli.File, state: cli.File, region: Text, word: Text, Witness)
+
+pub data Witness {
+  at: Text,  // when it was seen, in RFC 3339
+  by: Text,  // who saw it
+}
+
+pub Witness is cli.Cli { at as "--at TIME", by as "--by NAME" }
 
 data Region is Json { name: Name, feed: Setting }
 type Name = Text where not it.is_blank(), "can't be blank"
@@ -44,8 +57,7 @@ pub fn load_feeds() -> FeedList {
     }
   }
 
-  regions =
-    settings.load(() => settings.read_json<List<Region>>(cli.given<Options>().regions.path()))
+  regions = settings.load(() => settings.read_json<List<Region>>(regions_path()))
   if regions.is_empty() { fail settings.invalid("REGIONS", "there are no regions") }
 
   var names = Set<Text>(), feeds = List<Feed>()
@@ -62,12 +74,17 @@ pub fn load_feeds() -> FeedList {
     })
   }
 
-  check_open_file_limit(feeds)
   FeedList { all: feeds }
 }
 
+fn regions_path() -> Path {
+  options = cli.given<Options>()
+  if options.command is some(:report(regions, _, _, _, _)) { return regions.path() }
+  options.regions?.path() else fail settings.invalid("REGIONS", "it's needed")
+}
+
 // Every feed may hang with its connections open. If those ran out, the others would go unheard.
-fn check_open_file_limit(feeds: [Feed]) {
+pub fn check_open_file_limit(feeds: [Feed]) {
   :ok(limit, _) = Process.resource_limit(:files) else return  // This system doesn't have one.
   needed = feeds.sum(feed => feed.open_files) + spare_files
   if limit < needed {

@@ -1,4 +1,5 @@
 // outage-notice REGIONS STATE
+// outage-notice report REGIONS STATE REGION out|on --at TIME --by NAME
 //
 // Polls each region's outage feed, and keeps one combined notice current at a publishing service.
 must only panic explicitly
@@ -11,6 +12,7 @@ import net
 import serving
 import sockets
 import ./config { Options }
+import ./desk
 import ./publisher { Publisher }
 import ./state { State }
 import ./state_folder { StateFolder }
@@ -29,8 +31,10 @@ claim never uses Publisher.publish except [Worker.run_round]
 claim never uses StateFolder.save except [Worker.run_round]
 
 fn configure(options: Options) -> Worker {
+  feeds = config.load_feeds()
+  config.check_open_file_limit(feeds.all)
   Worker {
-    feeds: config.load_feeds(),
+    feeds,
     publisher: Publisher.from_env(),
     interval: options.interval,
     deadline: options.deadline,
@@ -43,12 +47,12 @@ fn close_log() {
   if Exec.standard_stream(:error) is :ok(log) { Net.close(log.into_owner()) }
 }
 
-fn main() -> u8 {
-  options = cli.read<Options>("outage-notice") catch e { return cli.report(e) }
+fn run_worker(options: Options) -> u8 {
+  state_path = options.state?.path() else return cli.report(
+    cli.invalid("outage-notice", "too few arguments: expected REGIONS STATE")
+  )
   worker = configure(options) catch e { return io.report(2, "outage-notice: {e}") }
-  folder = StateFolder.open(options.state.path()) catch e {
-    return io.report(1, "outage-notice: {e}")
-  }
+  folder = StateFolder.open(state_path) catch e { return io.report(1, "outage-notice: {e}") }
 
   var state = folder.load() catch e { return io.report(1, "outage-notice: {e}") }
 
@@ -62,4 +66,13 @@ fn main() -> u8 {
 
   close_log()
   0
+}
+
+fn main() -> u8 {
+  options = cli.read<Options>("outage-notice") catch e { return cli.report(e) }
+  match options.command {
+    none => run_worker(options)
+    some(:report(_, state, region, word, witness)) =>
+      desk.report(state.path(), region, word, witness)
+  }
 }

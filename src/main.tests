@@ -538,3 +538,20 @@ test "a bad list of regions is refused" {
     expect run.exit_code == 2 and run.stderr.contains(message)
   })
 }
+
+test "the worker needs both of its operands" {
+  with_services(() => {
+    run = run_command(each("", "regions.json"))
+    expect run.exit_code == 2 and run.stderr.contains("REGIONS STATE")
+  })
+}
+
+test "only the regions file needs ./ if it has a command's name" {
+  name = each("report", "reports")
+  with_services(() => {
+    write_file(name, regions_file([("north", "north")]))
+    _ = start_command("./{name} {if name == "report" { "reports" } else { "report" }}")
+    wait(15s)
+    expect shown() == "north outage"
+  })
+}

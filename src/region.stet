@@ -2,8 +2,9 @@
 import bytes { Bytes }
 import json { Json }
 
-// How far a feed's clock may run ahead of ours before its observations stop being recent.
-const max_clock_skew = 10s
+// How far a feed's or a crew's clock may run ahead of ours before its observations stop being
+// recent.
+pub const max_clock_skew = 10s
 
 // How far ahead the date on a report of trouble is believed. Without a limit, one mistyped year
 // would hold an outage for ever. It's generous, so that a feed whose clock runs fast still has its

@@ -1,0 +1,67 @@
+// What crews tell the desk, and the numbered list in which it's recorded.
+import bytes { Bytes }
+import error
+import time
+import ./region { Observation }
+
+// Two reports are the same one if they have the same region, word, moment and name.
+pub data Report { region: Text, seen: Observation, by: Text }
+
+pub Report is Bytes
+
+// Reads a report as the desk typed it, at the time `now`.
+pub fn Report.parse(region_name: Str, word: Str, at: Str, by: Str, now: Moment) -> Report {
+  claim if succeeds {
+    result.region == region_name
+      and result.by == by
+      and word == (if result.seen.power_out { "out" } else { "on" })
+      and time.parse(at) == result.seen.observed_at
+  }
+
+  // No hold is dated so far ahead that a true `on` couldn't lift it.
+  claim if succeeds {
+    Moment.epoch() <= result.seen.observed_at and result.seen.observed_at - now <= 10s
+  }
+
+  if word is not "out" | "on" {
+    fail error.other("the word has to be out or on, and not {word}")
+  }
+
+  if by.is_blank() { fail error.other("--by can't be blank") }
+  if by.chars.any(char => char.is_unsafe_to_print()) {
+    fail error.other("--by can't have control characters")
+  }
+
+  observed_at = time.parse(at)
+    else fail error.other("--at has to be an RFC 3339 time, such as 2025-12-20T08:00:00Z")
+  if observed_at < Moment.epoch() { fail error.other("--at is before 1970") }
+  if observed_at - now > region.max_clock_skew {
+    fail error.other("--at is over {region.max_clock_skew} ahead of the clock")
+  }
+
+  Report { region: region_name, seen: Observation { power_out: word == "out", observed_at }, by }
+}
+
+pub fn Report.line(self, number: Int) -> Text {
+  word = if @seen.power_out { "out" } else { "on" }
+  "{number}: {@region} {word} at {time.format(@seen.observed_at)} by {@by}"
+}
+
+// Every report, in the order of recording. A report's number is its position, counting from 1.
+pub type Reports { pub readonly all: List<Report> = [] }
+
+pub Reports is Bytes { is_saved = true }
+
+pub fn Reports.new() -> Reports { Reports {} }
+
+// Adds the report unless it's here already, and returns its number.
+pub fn Reports.record(edit self, report: Report) -> Int {
+  claim 1 <= result <= @all.size and @all[result - 1] == report
+
+  // No report is lost, renumbered or recorded twice.
+  claim @all == if (old @all).has(report) { old @all } else { old @all + [report] }
+
+  if @all.find(report) is some(index) { return index + 1 }
+  @all.push(report)
+  @all.size
+}

@@ -1,0 +1,119 @@
+// These tests run the desk's commands with no worker. Those with one are in main.tests.
+import server/scenarios { CommandResult, move_clock, read_file_bytes, run_command, write_file }
+import ./main as program
+
+with scenarios
+
+const regions = `[{"name": "North", "feed": "http://127.0.0.1:9/north"},`
+  + ` {"name": "Bay Road", "feed": "http://127.0.0.1:9/bay"}]`
+
+// There are no publisher settings, and no service answers.
+fn at_desk(story: fn()) {
+  scenarios.run(
+    program.main,
+    autostart: false,
+    files: [("regions.json", regions), ("data/keep", "")],
+    () => {
+      move_clock(Moment.from_seconds(1_800_000_000) - Clock.now())  // 2027-01-15T08:00:00Z
+      story()
+    },
+  )
+}
+
+const record = "report regions.json data"
+const north_out = "{record} North out --at 2025-12-20T08:00:00Z --by 'Unit 7'"
+const north_line = "1: North out at 2025-12-20T08:00:00.000Z by Unit 7"
+
+fn printed(line: Str) -> CommandResult { CommandResult { stdout: "{line}\n" } }
+
+fn expect_failure(command: Str, exit_code: Int, message: Str) {
+  run = run_command(command)
+  expect run.exit_code == exit_code and run.stdout == "" and run.stderr.contains(message)
+}
+
+test "reports are numbered as they're recorded, and a repeat prints the original's line" {
+  at_desk(() => {
+    expect run_command(north_out) == printed(north_line)
+    expect run_command(
+      "{record} 'Bay Road' on --at 2025-12-19T21:45:30.25-05:00 --by 'Zoë, line crew'"
+    ) == printed("2: Bay Road on at 2025-12-20T02:45:30.250Z by Zoë, line crew")
+    expect run_command("{record} North out --at 2025-12-20T09:00:00+01:00 --by 'Unit 7'")
+      == printed(north_line)
+    expect_failure("{record} north out --at 2025-12-20T08:10:00Z --by 'Unit 7'", 2, "north")
+    expect_failure("{record} North on --at 2999-12-20T08:20:00Z --by 'Unit 7'", 2, "--at")
+    expect run_command("{record} North out --at 2025-12-20T08:00:00Z --by 'Unit 9'")
+      == printed("3: North out at 2025-12-20T08:00:00.000Z by Unit 9")
+  })
+}
+
+test "another region, word or moment makes another report" {
+  (region, word, at) = each(
+    ("Bay Road", "out", "2025-12-20T08:00:00.000Z"),
+    ("North", "on", "2025-12-20T08:00:00.000Z"),
+    ("North", "out", "2025-12-20T08:00:00.000001Z"),
+    ("North", "out", "1970-01-01T00:00:00.000Z"),
+    ("North", "out", "2027-01-15T08:00:10.000Z"),
+  )
+  at_desk(() => {
+    expect run_command(north_out) == printed(north_line)
+    expect run_command("{record} '{region}' {word} --at {at} --by 'Unit 7'")
+      == printed("2: {region} {word} at {at} by Unit 7")
+  })
+}
+
+test "a bad report is refused, and the message says what's at fault" {
+  at = "--at 2025-12-20T08:00:00Z"
+  (arguments, message) = each(
+    ("'North ' out {at} --by Ann", "North "),
+    ("North off {at} --by Ann", "off"),
+    ("North OUT {at} --by Ann", "OUT"),
+    ("North out {at}", "--by"),
+    ("North out {at} --by ''", "--by"),
+    ("North out {at} --by ' \u{a0}'", "--by"),
+    ("North out {at} --by 'Ann\n2: North on'", "--by"),
+    ("North out {at} --by 'Ann\u{7f}'", "--by"),
+    ("North out {at} --by 'Ann\u{9b}'", "--by"),
+    ("North out --by Ann", "--at"),
+    ("North out --at 2025-12-20T08:00:00 --by Ann", "--at"),
+    ("North out --at 2025-02-30T08:00:00Z --by Ann", "--at"),
+    ("North out --at 1969-12-31T23:59:59.9999999Z --by Ann", "--at"),
+    ("North out --at 1970-01-01T00:00:00+01:00 --by Ann", "--at"),
+    ("North out --at 2027-01-15T08:00:10.1Z --by Ann", "--at"),
+  )
+  at_desk(() => {
+    expect_failure("{record} {arguments}", 2, message)
+    expect read_file_bytes("data/reports") is none
+  })
+}
+
+test "a regions file that the worker would refuse records nothing" {
+  (contents, message) = each(
+    ("[", "regions.json"),
+    (regions.replace("Bay Road", "North"), "twice"),
+    (regions.replace("http://127.0.0.1:9/bay", "nowhere"), "Bay Road"),
+  )
+  at_desk(() => {
+    write_file("regions.json", contents)
+    expect_failure(north_out, 2, message)
+    expect read_file_bytes("data/reports") is none
+  })
+}
+
+test "a mistyped state folder isn't created" {
+  folder = each("dtaa", "data/keep")
+  at_desk(() => {
+    for _ in 0..2 { expect_failure(north_out.replace("data", folder), 1, folder) }
+  })
+}
+
+test "damaged reports are left as they are" {
+  at_desk(() => {
+    _ = run_command(north_out)
+    whole = read_file_bytes("data/reports") else panic("a report was recorded")
+    for size in 0..whole.size {
+      write_file("data/reports", whole[..size])
+      expect_failure(north_out, 1, "damaged")
+      expect read_file_bytes("data/reports") == whole[..size]
+    }
+  })
+}

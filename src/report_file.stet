@@ -1,0 +1,35 @@
+// The file of crew reports in the state folder. Only `report` writes it, and the worker never does,
+// so the two share no lock.
+import bytes
+import error
+import io
+import ./crew { Report, Reports }
+
+// Returns the report's number, once it would survive a power cut. Commands take turns at this.
+pub fn record(folder: Path, report: Report) -> Int {
+  check_folder(folder)
+
+  // Whoever made the folder may not have synced its name.
+  io.sync_parent(folder)
+
+  var number = 0
+  io.update("{folder}/reports", contents => {
+    var reports = if contents is some(saved) { decode(saved) } else { Reports.new() }
+    number = reports.record(report)
+    bytes.encode(reports)
+  })
+
+  number
+}
+
+fn check_folder(folder: Path) {
+  found = io.stat(folder) else fail io.error(folder, :missing)
+  if found.kind is not :folder { fail io.error(folder, :not_folder) }
+}
+
+fn decode(saved: [u8]) -> Reports {
+  bytes.try_decode<Reports>(saved) else fail error.other("the saved reports are damaged")
+}
+
+// Each report reads back exactly. If its time were rounded, it could be recorded a second time.
+claim every reports: Reports { bytes.try_decode<Reports>(bytes.encode(reports)) == reports }
