@@ -4,7 +4,7 @@ import unix
 import server/scenarios {
   FakeResponse, HostProcess, PeerRequest, PeerResponse, Peers, checkpoint, peer_address,
   run_command, set_peer, start_command, wait, write_file, power_loss, read_file, remove_file,
-  set_disk_fault, move_clock,
+  set_disk_fault, move_clock, read_file_bytes,
 }
 import ./notice { Notice }
 import ./region { Observation }
@@ -459,6 +459,98 @@ test "of two workers that start at once on one folder, only one runs" {
     refused = workers.filter(worker => worker.exit_code() is not none)
     expect refused.size == 1 and refused[0].exit_code() == 1
     expect refused[0].stderr().contains("another worker") and Peers.received.size == 1
+  })
+}
+
+// ## Crew reports
+
+fn report_command(region: Str, word: Str, at: Moment, by: Str = "Marisol") -> Text {
+  "report {arguments} {region} {word} --at {at} --by {by}"
+}
+
+fn tell_desk(region: Str, word: Str) {
+  expect run_command(report_command(region, word, Clock.now())).exit_code == 0
+}
+
+test "crews take a region whose feed has died through an outage" {
+  with_services(() => {
+    since = checkpoint()
+    set_peer("south", :stall)
+    _ = start_worker()
+    tell_desk("south", "out")
+    expect after_next_round() == "north outage, south outage?"
+    tell_desk("south", "on")
+    expect after_next_round() == "north outage, south outage?"
+    expect after_next_round() == "north outage, south outage?"
+    tell_desk("south", "on")
+    expect after_next_round() == "north outage, south in_service?"
+
+    sent = since.outgoing_calls("PUT /notice")
+    expect sent.count(call => call.contains(`"source":"crew"`)) == 4
+    expect not sent.any(call => call.contains("Marisol"))
+  })
+}
+
+test "a report that's made while a round waits for its feeds is in that round's notice" {
+  with_services(() => {
+    set_peer("south", :stall)
+    _ = start_command(arguments)
+    wait(9s)
+    tell_desk("south", "out")
+    wait(1.5s)
+    expect shown() == "north outage, south outage?"
+  })
+}
+
+test "a healthy feed doesn't clear a hold, even after a power cut" {
+  with_services(() => {
+    _ = start_worker()
+    expect after_next_round() == "north outage, south in_service"
+    tell_desk("south", "out")
+    for _ in 0..3 { expect after_next_round() == "north outage, south outage?" }
+
+    power_loss()
+    _ = start_worker()
+    for _ in 0..3 { expect after_next_round() == "north outage, south outage?" }
+
+    tell_desk("south", "on")
+    expect after_next_round() == "north outage, south in_service"
+  })
+}
+
+test "a worker that can't read the reports logs that, keeps its holds and publishes" {
+  with_services(() => {
+    worker = start_worker()
+    tell_desk("south", "out")
+    expect after_next_round() == "north outage, south outage?"
+    tell_desk("south", "on")
+    whole = read_file_bytes("saved/reports") else panic("reports were recorded")
+    write_file("saved/reports", "damaged")
+    for _ in 0..2 { expect after_next_round() == "north outage, south outage?" }
+    expect worker.stderr().count("can't read the crew reports") == 2 and Peers.received.size == 4
+
+    worker.signal(:kill)
+    _ = start_worker()
+    expect shown() == "north outage, south outage?" and Peers.received.size == 5
+
+    write_file("saved/reports", whole)
+    expect after_next_round() == "north outage, south in_service"
+  })
+}
+
+test "a hold outlasts the loss of either file, and the next report is still taken in" {
+  lost = each("saved/state", "saved/reports")
+  with_services(() => {
+    first = start_worker()
+    tell_desk("south", "out")
+    wait(30s)
+    first.signal(:kill)
+    remove_file(lost)
+
+    _ = start_worker()
+    expect after_next_round() == "north outage, south outage?"
+    tell_desk("south", "on")
+    expect after_next_round() == "north outage, south in_service"
   })
 }
 

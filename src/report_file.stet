@@ -22,6 +22,25 @@ pub fn record(folder: Path, report: Report) -> Int {
   number
 }
 
+// Returns the reports, once they would survive a power cut. It never waits for a command, since a
+// command replaces the whole file in one step.
+pub fn load(folder: Path) -> Reports {
+  // Only a missing file has no reports.
+  claim if succeeds {
+    io.read failed io.Error { reason: :missing, .. }
+      or any io.read(_, _) returned contents { bytes.try_decode<Reports>(contents) == result }
+  }
+
+  check_folder(folder)
+  saved = io.read("{folder}/reports") catch io.Error { reason: :missing, .. } {
+    return Reports.new()
+  }
+
+  // The command that wrote them may have been frozen or killed just before its own sync.
+  io.sync("{folder}/")
+  decode(saved)
+}
+
 fn check_folder(folder: Path) {
   found = io.stat(folder) else fail io.error(folder, :missing)
   if found.kind is not :folder { fail io.error(folder, :not_folder) }

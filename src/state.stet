@@ -1,5 +1,6 @@
 // What the worker remembers from one round to the next, and how a round changes it.
 import bytes { Bytes }
+import ./crew { Report }
 import ./notice { Answer, Entry, Notice }
 import ./region { Evidence }
 
@@ -7,6 +8,9 @@ pub type State {
   pub readonly last_sequence: Int = 0,
   // A region stays here when it leaves the config, so a slip in that file forgets no outage.
   regions: Map<Text, Evidence> = Map(),
+  // The crew reports that `regions` has taken in. They're saved together, so none counts twice.
+  // Their numbers wouldn't do, since those start again if the reports file is lost.
+  taken: Set<Report> = Set(),
 }
 
 pub State is Bytes { is_saved = true }
@@ -14,6 +18,28 @@ pub State is Bytes { is_saved = true }
 pub fn State.new() -> State { State {} }
 
 pub fn State.evidence(self, region: Str) -> Evidence { @regions.get(region) else Evidence.new() }
+
+pub fn State.has_taken(self, report: Report) -> Bool { @taken.has(report) }
+
+// Takes in the waiting reports for the regions that are listed, in order of their times.
+pub fn State.take_in(
+  edit self,
+  reports: [Report],
+  listed: Set<Text>,
+  now: Moment,
+  freshness: Duration,
+) {
+  for report in @waiting(reports, listed) {
+    @taken.add(report)
+    @regions[report.region] = @evidence(report.region).after(report.seen, :crew, now, freshness)
+  }
+}
+
+fn State.waiting(self, reports: [Report], listed: Set<Text>) -> List<Report> {
+  reports
+    .filter(report => listed.has(report.region) and not @has_taken(report))
+    .sorted_by(report => report.seen.observed_at)
+}
 
 // Takes in a round's answers, which has one for each region, and returns the notice for them.
 pub fn State.close_round(edit self, answers: [Answer], now: Moment, freshness: Duration) -> Notice {

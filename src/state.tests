@@ -1,6 +1,6 @@
 import codec
 import json
-import ./region { Observation }
+import ./region { Observation, Source }
 
 fn at(seconds: Int) -> Moment { Moment.from_seconds(1_800_000_000 + seconds) }
 
@@ -112,4 +112,64 @@ test "a state from before crew reports still opens, with the feed as its source"
     Entry { name: "b", status: :in_service, confirmed: false, as_of: at(30), source: :feed },
   ]
   expect state.round(90, [on("a", 90)]) == "in_service: a in_service"
+}
+
+// ## Crew reports
+
+fn crew(answer: Answer, by: Str = "Unit 7") -> Report {
+  Report { region: answer.region, seen: answer.seen else panic("a report has an observation"), by }
+}
+
+fn State.round_with(edit self, seconds: Int, reports: [Report], answers: [Answer]) -> Text {
+  @take_in(reports, Set.of(answers.map(answer => answer.region)), at(seconds), 5m)
+  @round(seconds, answers)
+}
+
+test "reports are taken in by their times, and before the feed's answer" {
+  // As they were recorded, the `out` would come last, and start the count over.
+  reports = [crew(on("a", 20)), crew(out("a", 10))]
+  var state = State.new()
+  expect state.round_with(30, reports, [on("a", 30)]) == "in_service: a in_service"
+}
+
+test "a report is taken in only once" {
+  reports = [crew(on("a", 20))]
+  var state = State.new()
+  expect state.round_with(30, reports, [out("a", 10)]) == "outage: a outage"
+
+  // The trouble was heard after the report, so the count has started over without it.
+  expect state.round_with(60, reports, [on("a", 60)]) == "outage?: a outage?"
+}
+
+test "a report for a region that isn't listed keeps waiting, while later ones are taken in" {
+  reports = [crew(out("b", 0)), crew(out("a", 10))]
+  var state = State.new()
+  expect state.round_with(30, reports, [missed("a")]) == "outage?: a outage?"
+  expect not state.has_taken(reports[0]) and state.evidence("b") == Evidence.new()
+  expect state.round_with(60, reports, [missed("b")]) == "outage?: b outage?"
+}
+
+test "as_of and source take account of crews, and confirmed speaks of the feed alone" {
+  rounds: [(Answer?, Answer, Str, Bool, Int, Source)] = [
+    (out("a", 0), missed("a"), "outage", false, 0, :crew),
+    (none, on("a", 30), "outage", false, 0, :crew),
+    (none, out("a", -10), "outage", true, 0, :crew),
+    (none, out("a", 0), "outage", true, 0, :feed),
+    (out("a", 100), missed("a"), "outage", false, 100, :crew),
+    (none, out("a", 110), "outage", true, 110, :feed),
+    (on("a", 170), missed("a"), "outage", false, 110, :feed),
+    (on("a", 200), out("a", 110), "in_service", false, 200, :crew),
+    (none, on("a", 190), "in_service", true, 200, :crew),
+    (none, on("a", 200), "in_service", true, 200, :feed),
+  ]
+  var state = State.new()
+  for round, (told, answer, status, confirmed, as_of, source) in rounds {
+    if told is some(report) {
+      state.take_in([crew(report)], Set.of(["a"]), at(round * 30), 5m)
+    }
+
+    entry = state.close_round([answer], at(round * 30), 5m).regions[0]
+    expect entry.status.name == status and entry.confirmed == confirmed
+    expect entry.as_of == at(as_of) and entry.source == source
+  }
 }

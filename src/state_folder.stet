@@ -5,7 +5,7 @@ import io
 import ./state { State }
 
 // Only one worker has a folder open at a time, since two would overwrite each other's evidence.
-pub type StateFolder { file: Path, lock: io.Lock }
+pub type StateFolder { pub readonly path: Path, file: Path, lock: io.Lock }
 
 pub fn StateFolder.open(folder: Path) -> StateFolder {
   io.make_folders(folder)
@@ -13,7 +13,7 @@ pub fn StateFolder.open(folder: Path) -> StateFolder {
     fail error.other("another worker is using the state folder")
   }
 
-  StateFolder { file: "{folder}/state", lock }
+  StateFolder { path: folder, file: "{folder}/state", lock }
 }
 
 pub fn StateFolder.load(self) -> State {

@@ -1,11 +1,13 @@
-// The rounds: ask every feed, decide, save, and publish.
+// The rounds: ask every feed, read the crew reports, decide, save, and publish.
 import error
 import tasks
 import ./config { FeedList }
+import ./crew { Report }
 import ./feed { Feed }
 import ./notice { Answer, Notice }
 import ./publisher { Publisher }
 import ./region
+import ./report_file
 import ./state { State }
 import ./state_folder { StateFolder }
 
@@ -19,6 +21,9 @@ pub data Worker {
 
 // What came of asking one feed. If it gave no observation, `failure` is why.
 data Outcome { answer: Answer, failure: error.Error? }
+
+// What came of reading the crew reports. If they couldn't be read, there are none.
+data CrewOutcome { reports: List<Report>, failure: error.Error? }
 
 // Runs a round in each interval, until it's canceled. Rounds never overlap.
 pub fn Worker.run(self, folder: StateFolder, edit state: State) {
@@ -67,8 +72,12 @@ fn Worker.run_round(self, folder: StateFolder, edit state: State) {
   claim before Publisher.publish(_, _, _) { Log.line never called }
 
   outcomes = @ask_all()
-  issued = state.close_round(outcomes.map(outcome => outcome.answer), Clock.now(), @freshness)
+  from_crews = read_reports(folder)
+  now = Clock.now()
+  state.take_in(from_crews.reports, Set.of(@feeds.all.map(feed => feed.region)), now, @freshness)
+  issued = state.close_round(outcomes.map(outcome => outcome.answer), now, @freshness)
   @save_and_publish(folder, state, issued)
+  if from_crews.failure is some(e) { Log.line("can't read the crew reports: {e}") }
   @log_problems(outcomes, issued.issued_at)
 }
 
@@ -94,6 +103,15 @@ fn ask(feed: Feed) -> Outcome {
   }
 
   Outcome { answer: Answer { region: feed.region, seen }, failure: none }
+}
+
+fn read_reports(folder: StateFolder) -> CrewOutcome {
+  // A round that's stopped still saves what the feeds said, and the reports come before that.
+  reports = as_cleanup(() => report_file.load(folder.path)) catch e {
+    return CrewOutcome { reports: [], failure: error.other("{e}") }
+  }
+
+  CrewOutcome { reports: reports.all, failure: none }
 }
 
 fn Worker.save_and_publish(self, folder: StateFolder, state: State, issued: Notice) {
