@@ -28,6 +28,8 @@ pub Options is cli.Cli { regions as "REGIONS", state as "STATE", command as "COM
 pub type Command =
   // record that a crew saw the power out or on
   | report(regions: cli.File, state: cli.File, region: Text, word: Text, Witness)
+  // list the crew reports
+  | reports(state: cli.File)
 
 pub data Witness {
   at: Text,  // when it was seen, in RFC 3339

@@ -4,6 +4,8 @@ import io
 import ./config { Witness }
 import ./crew { Report }
 import ./report_file
+import ./state { State }
+import ./state_folder
 
 pub fn report(folder: Path, region: Str, word: Str, witness: Witness) -> u8 {
   // A line is printed only for a report that has been stored, and has the number that it was given.
@@ -26,4 +28,31 @@ fn read_report(region: Str, word: Str, witness: Witness) -> Report {
   }
 
   Report.parse(region, word, witness.at, witness.by, Clock.now())
+}
+
+pub fn list(folder: Path) -> u8 {
+  claim never uses files except [files.read, io.sync]
+
+  // Loading the reports syncs the folder, so the state that was read before that is durable too.
+  saved = state_folder.last_saved(folder) catch e { return io.report(1, "outage-notice: {e}") }
+  reports = report_file.load(folder) catch e { return io.report(1, "outage-notice: {e}") }
+  for line in listing(reports.all, saved) { Console.print(line) }
+  0
+}
+
+fn listing(reports: [Report], saved: State) -> List<Text> {
+  // Several crews may have seen the trouble that holds a region. The first to be recorded holds it.
+  var held = Set<Text>(), lines = List<Text>()
+  for index, entered in reports {
+    line = entered.line(index + 1)
+    if not saved.has_taken(entered) {
+      lines.push("{line} (waiting)")
+    } else if saved.evidence(entered.region).is_held_by(entered.seen) and held.add(entered.region) {
+      lines.push("{line} (holding)")
+    } else {
+      lines.push(line)
+    }
+  }
+
+  lines
 }

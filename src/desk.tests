@@ -43,6 +43,11 @@ test "reports are numbered as they're recorded, and a repeat prints the original
     expect_failure("{record} North on --at 2999-12-20T08:20:00Z --by 'Unit 7'", 2, "--at")
     expect run_command("{record} North out --at 2025-12-20T08:00:00Z --by 'Unit 9'")
       == printed("3: North out at 2025-12-20T08:00:00.000Z by Unit 9")
+    expect run_command("reports data") == printed("""
+      1: North out at 2025-12-20T08:00:00.000Z by Unit 7 (waiting)
+      2: Bay Road on at 2025-12-20T02:45:30.250Z by Zoë, line crew (waiting)
+      3: North out at 2025-12-20T08:00:00.000Z by Unit 9 (waiting)
+      """)
   })
 }
 
@@ -102,7 +107,10 @@ test "a regions file that the worker would refuse records nothing" {
 test "a mistyped state folder isn't created" {
   folder = each("dtaa", "data/keep")
   at_desk(() => {
-    for _ in 0..2 { expect_failure(north_out.replace("data", folder), 1, folder) }
+    for _ in 0..2 {
+      expect_failure(north_out.replace("data", folder), 1, folder)
+      expect_failure("reports {folder}", 1, folder)
+    }
   })
 }
 
@@ -113,7 +121,20 @@ test "damaged reports are left as they are" {
     for size in 0..whole.size {
       write_file("data/reports", whole[..size])
       expect_failure(north_out, 1, "damaged")
+      expect_failure("reports data", 1, "damaged")
       expect read_file_bytes("data/reports") == whole[..size]
     }
+  })
+}
+
+test "a folder with no reports lists nothing" {
+  at_desk(() => { expect run_command("reports data") == CommandResult {} })
+}
+
+test "with a damaged state, reports are still recorded, but their marks aren't guessed" {
+  at_desk(() => {
+    write_file("data/state", "not a state")
+    expect run_command(north_out) == printed(north_line)
+    expect_failure("reports data", 1, "damaged")
   })
 }

@@ -1,5 +1,6 @@
 // outage-notice REGIONS STATE
 // outage-notice report REGIONS STATE REGION out|on --at TIME --by NAME
+// outage-notice reports STATE
 //
 // Polls each region's outage feed, and keeps one combined notice current at a publishing service.
 must only panic explicitly
@@ -49,7 +50,7 @@ fn close_log() {
 
 fn run_worker(options: Options) -> u8 {
   state_path = options.state?.path() else return cli.report(
-    cli.invalid("outage-notice", "too few arguments: expected REGIONS STATE")
+    cli.invalid("outage-notice", "too few arguments for REGIONS STATE: expected 2")
   )
   worker = configure(options) catch e { return io.report(2, "outage-notice: {e}") }
   folder = StateFolder.open(state_path) catch e { return io.report(1, "outage-notice: {e}") }
@@ -74,5 +75,6 @@ fn main() -> u8 {
     none => run_worker(options)
     some(:report(_, state, region, word, witness)) =>
       desk.report(state.path(), region, word, witness)
+    some(:reports(state)) => desk.list(state.path())
   }
 }

@@ -472,6 +472,13 @@ fn tell_desk(region: Str, word: Str) {
   expect run_command(report_command(region, word, Clock.now())).exit_code == 0
 }
 
+// The listing in brief: the mark after each report, or - if it has none.
+fn marks() -> Text {
+  run = run_command("reports saved")
+  expect run.exit_code == 0
+  run.stdout.lines().map(line => Text(line.cut('(').1?.trim_suffix(")") else "-")).join(" ")
+}
+
 test "crews take a region whose feed has died through an outage" {
   with_services(() => {
     since = checkpoint()
@@ -551,6 +558,73 @@ test "a hold outlasts the loss of either file, and the next report is still take
     expect after_next_round() == "north outage, south outage?"
     tell_desk("south", "on")
     expect after_next_round() == "north outage, south in_service"
+  })
+}
+
+test "the latest report holds its region, and at equal times out and then the lower number" {
+  takes_each_at_once = each(false, true)
+  with_services(() => {
+    worker = start_worker()
+    at = Clock.now()
+    told = [("on", at, "Ann"), ("out", at, "Bo"), ("out", at, "Cy"), ("out", at - 1s, "Di")]
+    for (word, seen_at, by) in told {
+      expect run_command(report_command("south", word, seen_at, by)).exit_code == 0
+      if takes_each_at_once { wait(30s) }
+    }
+
+    wait(30s)
+    tell_desk("north", "out")
+    expect marks() == "- holding - - waiting"
+    wait(30s)
+    tell_desk("south", "on")
+    expect marks() == "- holding - - holding waiting"
+    wait(30s)
+    worker.signal(:kill)
+    expect marks() == "- - - - holding -"
+  })
+}
+
+test "a report waits until a worker that lists its region has started" {
+  with_services(() => {
+    first = start_worker()
+    write_file("regions.json", regions_file([("north", "north"), ("east", "south")]))
+    tell_desk("east", "out")
+    tell_desk("north", "out")
+    expect after_next_round() == "north outage, south in_service" and marks() == "waiting holding"
+
+    first.signal(:kill)
+    _ = start_worker()
+    expect shown() == "north outage, east outage?" and marks() == "holding holding"
+  })
+}
+
+test "a report is waiting until the round that took it in has been saved" {
+  is_killed = each(false, true)
+  with_services(() => {
+    worker = start_worker()
+    tell_desk("south", "out")
+    set_disk_fault(:full)
+    wait(30s)
+    set_disk_fault(:ok)
+    expect marks() == "waiting" and Peers.received.size == 1
+
+    if is_killed {
+      worker.signal(:kill)
+      _ = start_worker()
+    }
+
+    expect after_next_round() == "north outage, south outage?" and marks() == "holding"
+  })
+}
+
+test "a round that's stopped takes the reports in too" {
+  with_services(() => {
+    set_peer("south", :stall)
+    worker = start_command(arguments)
+    wait(2s)
+    tell_desk("south", "out")
+    worker.signal(:term)
+    expect worker.wait_for_exit(200ms) == 0 and worker.stderr() == "" and marks() == "holding"
   })
 }
 

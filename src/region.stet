@@ -59,6 +59,10 @@ pub fn Evidence.status(self) -> Status {
 
 pub fn Evidence.is_held(self) -> Bool { @last_from_crew is some(last) and last.power_out }
 
+pub fn Evidence.is_held_by(self, seen: Observation) -> Bool {
+  seen.power_out and @last_from_crew == seen
+}
+
 // Returns the evidence once `seen` has been heard from `source` at the time `now`.
 pub fn Evidence.after(
   self,

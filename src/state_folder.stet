@@ -24,7 +24,14 @@ pub fn StateFolder.load(self) -> State {
     }
   }
 
-  saved = io.read(@file) catch io.Error { reason: :missing, .. } { return State.new() }
+  read_state(@file)
+}
+
+// Returns what was last saved, whether or not a worker has the folder open.
+pub fn last_saved(folder: Path) -> State { read_state("{folder}/state") }
+
+fn read_state(file: Path) -> State {
+  saved = io.read(file) catch io.Error { reason: :missing, .. } { return State.new() }
   bytes.try_decode<State>(saved) else fail error.other("the saved state is damaged")
 }
 
