@@ -1,5 +1,9 @@
 // These tests run the desk's commands with no worker. Those with one are in main.tests.
-import server/scenarios { CommandResult, move_clock, read_file_bytes, run_command, write_file }
+import sim
+import server/scenarios {
+  CommandResult, check_all_or_nothing, check_concurrent, move_clock, power_loss, read_file_bytes,
+  run_command, write_file,
+}
 import ./main as program
 
 with scenarios
@@ -136,5 +140,41 @@ test "with a damaged state, reports are still recorded, but their marks aren't g
     write_file("data/state", "not a state")
     expect run_command(north_out) == printed(north_line)
     expect_failure("reports data", 1, "damaged")
+  })
+}
+
+// ## Faults
+
+const bay_on = "{record} 'Bay Road' on --at 2025-12-20T09:00:00Z --by Zoë"
+
+test "a report is recorded whole or not at all, and outlasts a power cut once it's printed" {
+  is_first = each(true, false)
+  at_desk(() => {
+    if not is_first { _ = run_command(bay_on) }
+    check_all_or_nothing(north_out, reads: ["reports data"])
+  })
+}
+
+test "two commands at once act as if one came first" {
+  second = each(north_out, bay_on, "reports data")
+  at_desk(() => check_concurrent(north_out, second, reads: ["reports data"]))
+}
+
+test "a killed command's report outlasts a power cut, once another command has printed it" {
+  operation = each(1..=40)
+  next = each(north_out, "reports data")
+  at_desk(() => {
+    (_, killed) = sim.pause_at_file_operation(
+      operation,
+      1m,
+      () => run_command(north_out),
+      caller => sim.kill(caller),
+    )
+    if operation == 40 { expect killed is none }  // So no operation was left out.
+
+    was_printed = run_command(next).stdout.starts_with(north_line)
+    power_loss()
+    expect run_command("reports data").stdout
+      == if was_printed { "{north_line} (waiting)\n" } else { "" }
   })
 }

@@ -1,5 +1,7 @@
 // These tests run the real main against fake services, on a simulated network and clock.
 import json
+import sim
+import tasks
 import unix
 import server/scenarios {
   FakeResponse, HostProcess, PeerRequest, PeerResponse, Peers, checkpoint, peer_address,
@@ -667,6 +669,86 @@ test "whatever fails, old good service never takes back a published outage" {
     Peers.set_reading("north", :on)
     wait(60s)
     expect shown() == "north in_service, south in_service"
+  })
+}
+
+test "whatever fails, no printed report is lost, and the feed never clears its hold" {
+  set_time_limit(120s)
+  with_services(() => {
+    first = start_worker()
+    expect after_next_round() == "north outage, south in_service"
+
+    at = Clock.now()
+    runs = simulate(() => {
+      wait(15s)  // The commands run at once, just as a round begins.
+      finished =
+        tasks.map(["Ann", "Bo", "Ann"], by => run_command(report_command("south", "out", at, by)))
+      wait(45s)
+      finished
+    })
+
+    first.signal(:kill)
+    power_loss()
+    _ = start_worker()
+    wait(60s)
+
+    listed = run_command("reports saved").stdout
+    for run in runs {
+      expect listed.contains(run.stdout.trim_end()) and (run.exit_code != 0 or run.stdout != "")
+    }
+
+    expect listed.count("Ann") <= 1 and listed.count("Bo") <= 1
+    if listed != "" {
+      expect marks() is "holding" | "holding -" and shown() == "north outage, south outage?"
+    }
+
+    south = Peers.received.sorted_by(sent => sent.sequence).map(sent => sent.regions[1].status)
+    if south.find(:outage) is some(began) { expect south[began..].all(status => status == :outage) }
+  })
+}
+
+test "a report isn't taken in again after a power cut" {
+  with_services(() => {
+    _ = start_worker()
+    trouble = Observation { power_out: true, observed_at: Clock.now() - 1s }
+    tell_desk("north", "on")
+    Peers.set_reading("north", :stuck(trouble))  // This is heard after the report, and undoes it.
+    wait(30s)
+    power_loss()
+
+    Peers.set_reading("north", :on)
+    _ = start_worker()
+    expect shown() == "north outage?, south in_service"
+  })
+}
+
+test "a command that's frozen at any step holds up neither a notice nor a stop" {
+  operation = each(1..=40)
+  is_listing = each(false, true)
+  with_services(() => {
+    start_worker().signal(:kill)
+    tell_desk("south", "out")
+    command: Text = if is_listing {
+      "reports saved"
+    } else {
+      report_command("north", "out", Clock.now())
+    }
+
+    (run, frozen) = sim.pause_at_file_operation(
+      operation,
+      1m,
+      () => run_command(command),
+      _ => {
+        worker = start_command(arguments)
+        wait(1s)
+        expect shown() == "north outage, south outage?"
+        worker.signal(:term)
+        expect worker.wait_for_exit(200ms) == 0
+      },
+    )
+
+    expect run.exit_code == 0
+    if operation == 40 { expect frozen is none }  // So no operation was left out.
   })
 }
 
