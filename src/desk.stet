@@ -8,6 +8,8 @@ import ./state { State }
 import ./state_folder
 
 pub fn report(folder: Path, region: Str, word: Str, witness: Witness) -> u8 {
+  claim never uses Http
+
   // A line is printed only for a report that has been stored, and has the number that it was given.
   claim before Console.print(line) {
     any report_file.record(_, stored) returned number { line == stored.line(number) }

@@ -53,6 +53,23 @@ spec fn is_trouble_believable(reports: [Report]) -> Bool {
   }
 }
 
+// Whether a crew saw the power out, and no crew saw it on at a later time.
+spec fn is_held(reports: [Report]) -> Bool {
+  any out in reports {
+    out.source == :crew and out.seen.power_out and every on in reports {
+      if on.source == :crew and not on.seen.power_out {
+        on.seen.observed_at <= out.seen.observed_at
+      }
+    }
+  }
+}
+
+spec fn was_made_by(reports: [Report], source: Source, power_out: Bool, at: Moment) -> Bool {
+  any report in reports {
+    report.source == source and report.seen.power_out == power_out and report.seen.observed_at == at
+  }
+}
+
 // What a notice says of the region once all these reports have been heard.
 pub fn entry_after(reports: [Report], answer: Answer, now: Moment, freshness: Duration) -> Entry {
   // An outage is dated by its last trouble, and never by good service that hasn't cleared it.
@@ -69,6 +86,22 @@ pub fn entry_after(reports: [Report], answer: Answer, now: Moment, freshness: Du
     result.as_of is some(at)
       and shows_service(reports, at, freshness)
       and is_after_all_trouble(reports, at, freshness)
+  }
+
+  // Nothing that a feed says, before or after, takes back an outage that a crew holds.
+  claim if is_held(reports) { result.status == :outage }
+
+  // The source really made the observation behind `as_of`.
+  claim if result.status == :in_service {
+    result.source is some(source)
+      and result.as_of is some(at)
+      and was_made_by(reports, source, false, at)
+  }
+
+  claim if result.status == :outage and is_trouble_believable(reports) {
+    result.source is some(source) and any at: Moment {
+      is_last_trouble(reports, at) and was_made_by(reports, source, true, at)
+    }
   }
 
   Entry.of(answer, replay(reports, freshness), now, freshness)
@@ -102,8 +135,41 @@ pub fn replay(reports: [Report], freshness: Duration) -> Evidence {
       and is_after_all_trouble(reports, at, freshness)
   }
 
+  // A region is held just when its crews' reports say so, in whatever order they came.
+  claim result.is_held() == is_held(reports)
+
+  claim if result.last_healthy is some(at) {
+    was_made_by(reports, result.healthy_source, false, at)
+  }
+
+  claim if result.last_trouble is some(at) and is_trouble_believable(reports) {
+    was_made_by(reports, result.trouble_source, true, at)
+  }
+
   var evidence = Evidence.new()
   for index, next in reports {
+    invariant if evidence.last_from_crew is some(last) {
+      was_made_by(reports, :crew, last.power_out, last.observed_at)
+    }
+
+    invariant every i in 0..index {
+      if reports[i].source == :crew {
+        evidence.last_from_crew is some(last)
+          and reports[i].seen.observed_at <= last.observed_at
+          and if reports[i].seen.power_out and reports[i].seen.observed_at == last.observed_at {
+            last.power_out
+          }
+      }
+    }
+
+    invariant if evidence.last_healthy is some(at) {
+      was_made_by(reports, evidence.healthy_source, false, at)
+    }
+
+    invariant if evidence.last_trouble is some(at) and is_trouble_believable(reports) {
+      was_made_by(reports, evidence.trouble_source, true, at)
+    }
+
     invariant every i in 0..index {
       if reports[i].seen.power_out {
         evidence.last_trouble is some(last)

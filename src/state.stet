@@ -29,13 +29,53 @@ pub fn State.take_in(
   now: Moment,
   freshness: Duration,
 ) {
-  for report in @waiting(reports, listed) {
+  claim @last_sequence == old @last_sequence
+
+  // A report stops waiting when, and only when, it's given here for a region that's listed.
+  claim every report: Report {
+    @has_taken(report)
+      == ((old self).has_taken(report) or reports.has(report) and listed.has(report.region))
+  }
+
+  // Each region takes in each of its own waiting reports once, and nothing else.
+  claim every name: Text {
+    @evidence(name) == after_reports(
+      (old self).evidence(name),
+      name,
+      (old self).waiting(reports, listed),
+      now,
+      freshness,
+    )
+  }
+
+  waiting = @waiting(reports, listed)
+  for index, report in waiting {
+    invariant every other: Report {
+      @has_taken(other) == ((old self).has_taken(other) or waiting[..index].has(other))
+    }
+
+    invariant every name: Text {
+      @evidence(name)
+        == after_reports((old self).evidence(name), name, waiting[..index], now, freshness)
+    }
+
     @taken.add(report)
     @regions[report.region] = @evidence(report.region).after(report.seen, :crew, now, freshness)
   }
 }
 
 fn State.waiting(self, reports: [Report], listed: Set<Text>) -> List<Report> {
+  claim every report: Report {
+    result.has(report)
+      == (reports.has(report) and listed.has(report.region) and not @has_taken(report))
+  }
+
+  claim is_permutation(
+    result,
+    reports.filter(report => listed.has(report.region) and not @has_taken(report)),
+  )
+  claim every i in 1..result.size { result[i - 1].seen.observed_at <= result[i].seen.observed_at }
+
   reports
     .filter(report => listed.has(report.region) and not @has_taken(report))
     .sorted_by(report => report.seen.observed_at)
@@ -79,6 +119,15 @@ pub fn State.close_round(edit self, answers: [Answer], now: Moment, freshness: D
     }
   }
 
+  // No feed's answer clears a hold, or changes which reports are waiting.
+  claim every i, answer in answers {
+    if (old self).evidence(answer.region).is_held() {
+      @evidence(answer.region).is_held() and result.regions[i].status == :outage
+    }
+  }
+
+  claim identical(@taken, old @taken)
+
   for index, answer in answers {
     invariant every i, other in answers {
       was = (old self).evidence(other.region)
@@ -110,4 +159,16 @@ spec fn has_distinct_regions(answers: [Answer]) -> Bool {
   every i in 0..answers.size {
     every j in 0..i { answers[i].region != answers[j].region }
   }
+}
+
+spec fn after_reports(
+  evidence: Evidence,
+  name: Text,
+  reports: [Report],
+  now: Moment,
+  freshness: Duration,
+) -> Evidence {
+  last = reports.last() else return evidence
+  before = after_reports(evidence, name, reports[..reports.size - 1], now, freshness)
+  if last.region == name { before.after(last.seen, :crew, now, freshness) } else { before }
 }

@@ -67,6 +67,16 @@ fn Worker.run_round(self, folder: StateFolder, edit state: State) {
     Worker.ask_all called and after Worker.ask_all(_) returned _ { Clock.now returned now }
   }
 
+  // The reports that were read are taken in first, for just the listed regions, by that same time.
+  claim before State.close_round(_, _, now, _) { State.take_in(now: now) called }
+  claim before State.take_in(_, reports, listed, _, _) {
+    State.close_round never called
+      and (last read_reports returned from_crews and reports == from_crews.reports)
+      and every name: Text {
+        listed.has(name) == @feeds.all.any(feed => feed.region == name)
+      }
+  }
+
   // Writing to the log takes time, and there may be a line for every feed, so those come last.
   claim before StateFolder.save(_, _) { Log.line never called }
   claim before Publisher.publish(_, _, _) { Log.line never called }
@@ -106,6 +116,8 @@ fn ask(feed: Feed) -> Outcome {
 }
 
 fn read_reports(folder: StateFolder) -> CrewOutcome {
+  claim every report_file.load(_) returned loaded { result.reports == loaded.all }
+
   // A round that's stopped still saves what the feeds said, and the reports come before that.
   reports = as_cleanup(() => report_file.load(folder.path)) catch e {
     return CrewOutcome { reports: [], failure: error.other("{e}") }
