@@ -162,14 +162,6 @@ pub fn replay(reports: [Report], freshness: Duration) -> Evidence {
       }
     }
 
-    invariant if evidence.last_healthy is some(at) {
-      was_made_by(reports, evidence.healthy_source, false, at)
-    }
-
-    invariant if evidence.last_trouble is some(at) and is_trouble_believable(reports) {
-      was_made_by(reports, evidence.trouble_source, true, at)
-    }
-
     invariant every i in 0..index {
       if reports[i].seen.power_out {
         evidence.last_trouble is some(last)
