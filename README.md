@@ -1,8 +1,8 @@
 # outage-notice
 A worker that keeps one public power outage notice current. In each round it asks every region's
 feed at once, retries failures until a deadline, and sends one combined notice to a publishing
-service. It declares service restored only after two fresh confirmations. NOTES.md has the rules
-that must always hold, and the open questions.
+service. It declares service restored only after two fresh confirmations. The desk can also enter
+what crews report. NOTES.md has the rules that must always hold, and the open questions.
 
 ## Running it
 Build it with `stet release -o out/outage-notice`, and ship the whole of out/. Then:
@@ -30,7 +30,41 @@ for each feed, or 1 if its URL has a numeric address, since every feed may hang 
 | `--freshness` | 5m | How long an observation counts as recent. At least twice the interval |
 
 It logs to standard error, and runs until SIGTERM or Ctrl-C, when it exits with 0. It exits with 2
-for a bad setting, and with 1 if the state folder is in use, damaged or can't be opened.
+for a bad setting, and with 1 if the state folder is in use, damaged or can't be opened. A
+regions file named `report` or `reports` needs `./` before it.
+
+A state folder from before crew reports still opens. Once this release has saved there, an older one
+refuses the state as damaged.
+
+## Crew reports
+```console
+$ out/outage-notice report regions.json data North out --at 2025-12-20T08:00:00Z --by 'Unit 7'
+1: North out at 2025-12-20T08:00:00.000Z by Unit 7
+$ out/outage-notice reports data
+1: North out at 2025-12-20T08:00:00.000Z by Unit 7 (waiting)
+```
+
+`report` records that someone saw the power `out` or `on`, and prints its line once that would
+survive a power cut. The same region, word, moment and name again prints the original's line. It
+exits with 2 for a bad regions file, a region that isn't listed, another word, a name that's blank
+or has control characters, or a time that isn't RFC 3339, is before 1970 or is over 10 seconds
+ahead.
+
+`reports` lists them all. One is `(waiting)` until a round has taken it in and saved that, and
+`(holding)` while it holds its region.
+
+Both work with or without a worker, and need no publisher settings. They exit with 1 if the folder
+doesn't exist, or if the reports can't be read or stored. `reports` also does if the state can't be
+read. The reports are in the folder's file `reports`, which the worker has to be able to read.
+
+As a round closes, it takes in the waiting reports for the regions that it lists, in order of their
+times, and then the feeds' answers. If it can't read them, it logs that and publishes as usual.
+
+- A region is held while its latest crew report is `out`. At equal times `out` wins, and then the
+  lower number. It's then an `outage` whatever its feed says, and no good service counts.
+- A later `on` lifts the hold, however stale it is. That alone restores nothing.
+- Otherwise a report is an observation like a feed's. So two crew reports can restore a region, and
+  so can one with the feed's.
 
 ## The services
 **A feed** answers a GET with a 2xx and this body. The time is RFC 3339, and says when the power was
@@ -51,8 +85,9 @@ it's unzipped.
   "status": "outage",
   "confirmed": false,
   "regions": [
-    {"name": "North", "status": "outage", "confirmed": true, "as_of": "2027-01-15T08:00:10.000Z"},
-    {"name": "Coast", "status": "unknown", "confirmed": false, "as_of": null}
+    {"name": "North", "status": "outage", "confirmed": true, "as_of": "2027-01-15T08:00:10.000Z",
+     "source": "feed"},
+    {"name": "Coast", "status": "unknown", "confirmed": false, "as_of": null, "source": null}
   ]
 }
 ```
@@ -67,20 +102,23 @@ That's what keeps a delayed retry from replacing a newer notice.
 | less | changes nothing | 409 |
 
 A region's `status` is `outage`, `in_service` or `unknown`, and `as_of` is the time of the
-observation behind it. It's `confirmed` if its feed answered in this round with a recent observation
+observation behind it. `source` says who made that: `feed`, `crew`, or `feed` if both did. It's null
+for `unknown`. A region is `confirmed` if its feed answered in this round with a recent observation
 that agrees. So an outage with only one healthy observation so far is an unconfirmed `outage`. The
 notice's own `status` is `outage` if any region's is, and otherwise `unknown` if any region's is.
 It's `confirmed` only if every region is.
 
 ## What's proved
-**A region's status**
+**A region's status,** whether its reports come from its feed or its crews
 - A region becomes `in_service` only by two healthy observations with different times, both recent
   at that moment. Two such observations, later than the last trouble and heard in order, one after
-  the other, always restore it if the first was recent when it was heard too.
+  the other, always restore it if the first was recent when it was heard too. If the region
+  is held, the first has to be the crew report that lifts the hold.
 - New trouble starts the count over, unless both confirmations are dated after it and at most 10
   seconds ahead of the clock. Only trouble takes a region out of service.
 - A report that's no later than the last trouble changes nothing, unless a date that the worker has
-  kept is too far ahead of the clock (see NOTES.md).
+  kept is too far ahead of the clock (see NOTES.md). But the latest crew report always decides the
+  hold, and a feed that repeats a crew's trouble becomes its source.
 - After any reports in any order, a region that's `in_service` has two healthy observations that are
   later than all the trouble it ever reported. There's one exception: trouble that's still over an
   hour ahead when a later, recent report is heard counts as an hour ahead of then.
@@ -89,14 +127,31 @@ It's `confirmed` only if every region is.
   ever over an hour ahead of the clock. It's always between 1970 and an hour ahead.
 - For `in_service`, `as_of` is the time of a real healthy observation that's later than all trouble,
   with the same exception. That it's the latest one is only tested.
+- After any reports in any order, a region is held just when a crew saw the power out and no crew
+  saw it on at a later time. It's then an `outage` with no good service to its credit, and the
+  report that lifts the hold leaves it an `outage`.
+- `source` really made an observation of that kind at that time. For an outage, that's if no trouble
+  was ever over an hour ahead. That it's `feed` when both did is only tested.
+
+**Crew reports**
+- A report that's accepted has the word, time and name that were given, and its time is between 1970
+  and 10 seconds ahead. Which ones are accepted, and the checks of region and name, are only tested.
+- Recording adds a report at the end of the list unless it's there already, and changes no other.
+  The list reads back exactly from its bytes. A line is printed only after the call that stores the
+  report has succeeded, and exit code 2 means that none was made. That the call stores it durably,
+  and takes turns with others, is only tested.
+- A round takes in each waiting report for a listed region once, in order of their times and before
+  the feeds' answers. That report then stops waiting, and no other does. What `reports` prints is
+  only tested.
 
 **A round**
 - The worker has one feed for each region in the file, and no name twice. A round has one answer for
   each, and its notice one entry for each, in the file's order. That each feed is called at its own
   URL, and that its reply is read correctly, is only tested.
 - Every call to a feed has the 64 KiB limit on its reply.
-- Each region takes in its own answer and no other, by the rules above. One with no answer keeps its
-  status and is unconfirmed. `confirmed` and the headline are as described above.
+- Each region takes in its own crew reports and answer and no other, by the rules above. One with no
+  answer is unconfirmed, and only crew reports can change its status. No answer clears a hold.
+  `confirmed` and the headline are as described above.
 - What's recent is judged by `--freshness`, and by a time that's read after the feeds are done.
 - Each new notice has a greater number than the last one in the state, whatever the clock does.
 
@@ -113,15 +168,18 @@ The proofs rely on the claims of Stet's own libraries, and say nothing of how lo
 
 ## What's checked as it runs
 The options' limits and the limit on open files are checked at the start. So is the saved state,
-which counts as damaged if it keeps a confirmation that's no later than its region's last trouble.
-It has no checksum, so not all damage is noticed.
+which counts as damaged if it keeps a confirmation that's no later than its region's last trouble,
+or any for a region that's held. Neither it nor the reports have a checksum, so not all damage is
+noticed.
 
 ## What's only tested
 Everything about calls and time: reading the feeds and the settings, retries, `--interval` and
 `--deadline`, hung feeds, stopping, and that a retry carries the same notice and number. These tests
 run the whole worker against fake services, with simulated kills, power cuts, disk faults and lost
-or late calls. Three scripts run the built program over real sockets. No test completes an https
-call.
+or late calls. They also test that a printed report is never lost or taken in again after a restart,
+that a command which is frozen at any of its file operations holds up no notice or stop, and that
+no crew name is published. Four scripts run the built program over real sockets. No test completes
+an https call.
 
 - test/storm.py takes 500 feeds through an outage, a kill and a recovery.
 - test/many_feeds.py has 5,000 feeds, 2,000 of them hung. Every working feed has to be heard, and
@@ -132,6 +190,8 @@ call.
   connect, with only as many open files as the worker asks for. The other feeds have to be heard,
   and the notice has to be on time. With the log's pipe full, rounds have to go on, and a stop has
   to be prompt. No test has a name with over two addresses, or a lookup that hangs.
+- test/crew_reports.py enters 200 reports, 50 at a time, beside a running worker, and kills a first
+  try at each. It also freezes a command as it writes.
 
 That a late retry doesn't replace a newer notice is tested against a fake that follows the table
 above, and depends on the real service following it too.
