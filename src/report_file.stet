@@ -32,9 +32,11 @@ pub fn load(folder: Path) -> Reports {
   }
 
   check_folder(folder)
-  saved = io.read("{folder}/reports") catch io.Error { reason: :missing, .. } {
-    return Reports.new()
-  }
+  file: Path = "{folder}/reports"
+
+  // Reading a named pipe would hold up the notice for ever.
+  if io.stat(file) is some(found) and found.kind is not :file { fail io.error(file, :not_file) }
+  saved = io.read(file) catch io.Error { reason: :missing, .. } { return Reports.new() }
 
   // The command that wrote them may have been frozen or killed just before its own sync.
   io.sync("{folder}/")

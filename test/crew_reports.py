@@ -120,7 +120,8 @@ try:
         lines = list(pool.map(report_twice, range(len(told)), *zip(*told)))
 
     # Every region is held, by the first of its reports to be recorded.
-    found = [(entry["status"], entry["as_of"], entry["source"]) for entry in next_notice()["regions"]]
+    entries = next_notice()["regions"]
+    found = [(entry["status"], entry["as_of"], entry["source"]) for entry in entries]
     assert found == [("outage", OUT_AT, "crew")] * len(REGIONS), found
     expected, held = [], set()
     for number, line in enumerate(sorted(lines, key=lambda line: int(line.split(":")[0])), 1):
@@ -129,6 +130,12 @@ try:
         expected.append(line if region in held else f"{line} (holding)")
         held.add(region)
     assert listing() == expected
+
+    # Reports that can't be read, even a pipe that nobody writes to, don't stop the notices.
+    os.rename("state/reports", "state/aside")
+    os.mkfifo("state/reports")
+    assert all(entry["status"] == "outage" for entry in next_notice()["regions"])
+    os.rename("state/aside", "state/reports")
 
     for region in REGIONS:
         report(region, "on", now(), CREWS[0])
