@@ -1,23 +1,22 @@
 # Notes
 
 ## Open questions
-The ticket for crew reports is silent on these. Each says what happens until the owner decides.
+The ticket for withdrawals is silent on these. Each says what happens until the owner decides.
 
-- **Does a crew's report show that a feed's far-off date is wrong?** Yes, if it's recent, just as a
-  feed's would. So crews can restore a region whose feed mistyped a year and then died, once an hour
-  has passed. Otherwise nothing could clear that outage while the feed stayed dead.
-- **Does good service count if it's heard during a hold, and again after it?** It counts the second
-  time, if it's still recent and later than all trouble. So one `on` and a feed that repeats such
-  an observation can restore a region in the round that lifts its hold.
-- **Should a `report` give up behind one that's frozen?** It doesn't. They take turns to write, so
-  one that's frozen in its turn keeps the next waiting until it goes on or is killed. The next says
-  so after 10 seconds. The worker and `reports` never wait for a turn.
+- **Can a withdrawal put a region straight back in service?** Yes. The region goes on as if the
+  report had never been entered, so good service from before or during that hold counts, if it was
+  recent when it was heard. A region whose feed has since died gets its last known status back,
+  unconfirmed, however old that is. Otherwise the desk would still have to invent an `on`.
+- **What should a region show when a report that the previous release took in is withdrawn?** That
+  release kept only the latest trouble, so the report may have overwritten a feed's. The region is
+  `unknown`, or an `outage` if other trouble is known, until it has two confirmations. Those still
+  have to be later than the withdrawn report, since rules 1 and 2 outrank the ticket.
 
 ## Rules that must always hold
 1. An old report of good service never clears an outage, even after a restart.
 2. Service is restored only by two separate healthy observations, both recent and both later than
    the last report of trouble, from crew or feed. Those of the same moment count once, whoever made
-   them, and new trouble starts the count over.
+   them, and new trouble starts the count over. A withdrawn report isn't trouble.
 3. Every notice lists every region. One whose feed missed the deadline is marked as unconfirmed,
    and has its last known status, unless crew reports have changed it.
 4. A hung feed never holds the notice past the deadline, or keeps another feed from being heard.
@@ -25,10 +24,14 @@ The ticket for crew reports is silent on these. Each says what happens until the
 5. A retried publication never replaces a newer one.
 6. When told to stop, the worker cancels its calls and exits promptly.
 7. A crew report whose line was printed is never lost, and is taken in exactly once, through kills,
-   power cuts, failed saves and many commands at once.
+   power cuts, failed saves and many commands at once. One that's withdrawn first is never taken in.
 8. A feed alone never clears an outage that a crew holds, even after a restart.
 9. A slow or frozen command never holds up the notice or a stop.
 10. Crew names are never published.
+11. A withdrawal whose line was printed is never lost, through kills, power cuts and many commands
+    at once.
+12. Withdrawing a report never lifts a hold that the remaining reports call for, and changes no
+    other region.
 
 ## Other rules
 **Observations**
@@ -39,7 +42,8 @@ The ticket for crew reports is silent on these. Each says what happens until the
   latest confirmations are later. Good service from the same moment as trouble doesn't count.
 - Good service that's dated over 10 seconds ahead doesn't count. Trouble always counts, at its own
   date. But if it's still over an hour ahead when a recent observation is heard, it's moved to an
-  hour ahead of then. So one mistyped year holds an outage for an hour and not for ever.
+  hour ahead of then. So one mistyped year holds an outage for an hour and not for ever. A crew's
+  recent report does this as a feed's does, so crews can restore a region whose feed then died.
 - Once the clock has been set back, confirmations that are now over 10 seconds ahead outweigh no
   trouble, new or old. Any report of trouble is then an outage, and starts the count over.
 - Observations are judged to be recent when the round closes. A status that was reached then doesn't
@@ -51,15 +55,29 @@ The ticket for crew reports is silent on these. Each says what happens until the
   has two later confirmations. One that's older than an `on` already taken in is ordinary trouble.
 - The `on` that lifts a hold is the first of the two confirmations, if it's recent and later than
   all trouble.
+- Good service that's heard during a hold, and again after it, counts the second time, if it's still
+  recent and later than all trouble. So one `on` and a feed that repeats such an observation can
+  restore a region in the round that lifts its hold.
 - Good service that didn't count, such as a feed's during a hold, has no say in `source`.
 - A report's time is kept to the microsecond, and printed with six digits if it needs them.
 - A NAME is kept exactly as it's given. Line separators, marks that change the direction of text and
   bytes that aren't UTF-8 count as control characters.
-- A `report` that's killed or exits with 1 may still have been recorded. Running it again is safe.
+- A `report` or `withdraw` that's killed or exits with 1 may still have been recorded. Running it
+  again is safe.
+- Those two commands take turns to write, so one that's frozen in its turn keeps the next waiting
+  until it goes on or is killed. The next says so after 10 seconds. The worker and `reports` never
+  wait for a turn.
 - `(holding)` goes by the saved state, so it stays while the worker is stopped or doesn't list the
   region.
 - A report is known by its region, word, moment and name. So if the reports file is lost, holds stay
   and new reports are still taken in, though their numbers start again from 1.
+
+**Withdrawals**
+- The next round acts on a withdrawal even if the worker doesn't list the region. An earlier `out`
+  that takes over the hold is listed as `(holding)` once that round has been saved.
+- A NUMBER that isn't a whole number is refused like one that no report has.
+- Withdrawals are kept in the reports file. If that's lost, those that a round has saved stay in
+  effect, but the same report can be entered afresh.
 
 **Calls**
 - Any failure of a feed is retried, including a 4xx, a redirect and a body that can't be read or is
@@ -85,8 +103,8 @@ The ticket for crew reports is silent on these. Each says what happens until the
 - The saved files have no checksum. One that's cut short is refused, but a changed byte in a name or
   a date may go unnoticed.
 - With an empty state folder, every region starts as `unknown`, even if the public notice showed an
-  outage. To start again after a damaged state, remove only the file `state`. The crew reports are
-  then taken in afresh, which brings their holds back.
+  outage. To start again after a damaged state, remove only the file `state`. The crew reports that
+  aren't withdrawn are then taken in afresh, which brings their holds back.
 - Regions are listed in the file's order, and remembered by their exact names, even while they're
   left out of it. The worker reads the file only at the start.
 - One worker runs for each notice. A second on the same state folder is refused.
