@@ -1,0 +1,137 @@
+import random
+
+fn at(seconds: Int) -> Moment { Moment.from_seconds(1_800_000_000 + seconds) }
+
+// How a story's feed and clock behave. An orderly feed may lag, repeat itself or be silent for
+// long, but its dates never go back. In a wild story they do, or are hours ahead, and so is the
+// clock.
+type Manner = orderly | wild
+
+// Times are multiples of 10 seconds, so that many are equal.
+fn story(edit rng: random.Rng, manner: Manner, size: Int, crew_percent: Int) -> List<Heard> {
+  var history = List<Heard>(), now = 0
+  var from_feed = Observation { power_out: true, observed_at: at(-600) }
+  for index in 0..size {
+    now += if rng.below(8) == 0 { 400 } else { 30 }
+    if manner == :wild and rng.below(40) == 0 { now -= 7200 }
+
+    lag = if rng.below(4) == 0 { rng.below(50) } else { rng.below(6) }
+    date = at(now + 10 - lag * 10)
+    if rng.below(100) < crew_percent {
+      seen = Observation { power_out: rng.below(2) == 0, observed_at: date }
+      history.push(Heard { seen, by: "Unit {index}", at: at(now), freshness: 5m })
+      continue
+    }
+
+    if manner == :wild or date > from_feed.observed_at {
+      lead = if manner == :wild and rng.below(20) == 0 { 2h } else { 0s }
+      from_feed = Observation { power_out: rng.below(4) == 0, observed_at: date + lead }
+    }
+
+    history.push(Heard { seen: from_feed, by: none, at: at(now), freshness: 5m })
+  }
+
+  history
+}
+
+// Plays a story, and now and then withdraws an `out`. After each withdrawal, `check` gets the
+// journal's evidence, and that of a model which forgets nothing and never heard those reports.
+fn play(seed: Int, manner: Manner, check: fn(Evidence, Evidence)) {
+  var rng = random.new(u64(seed)), journal = Journal.new(Evidence.new()), model = List<Heard>()
+  for heard in story(edit rng, manner, 40, 30) {
+    before = journal.evidence()
+    journal.add(heard)
+    model.push(heard)
+    expect journal.evidence() == heard.added_to(before)
+
+    outs = model.filter(other => other.by is not none and other.seen.power_out)
+    if rng.below(5) == 0 and rng.choice(outs) is some(mistake) {
+      model.retain(other => other != mistake)
+      journal.keep_only(model.filter_map(other => {
+        Report { region: "a", seen: other.seen, by: try other.by }
+      }))
+
+      check(journal.evidence(), slow_evidence(model))
+    }
+  }
+}
+
+fn slow_evidence(history: [Heard]) -> Evidence {
+  var evidence = Evidence.new()
+  for heard in history {
+    source: region.Source = if heard.by is none { :feed } else { :crew }
+    evidence = evidence.after(heard.seen, source, heard.at, heard.freshness)
+  }
+
+  evidence
+}
+
+test "after a withdrawal, a region is just as if the report had never been heard" {
+  for seed in 0..2000 {
+    play(seed, :orderly, (found, expected) => {
+      expect_same_trouble(found, expected)
+      expect found.last_healthy == expected.last_healthy and found.cleared_at == expected.cleared_at
+      if found.last_healthy is not none { expect found.healthy_source == expected.healthy_source }
+    })
+  }
+}
+
+// Here the answers that were dropped can change which two healthy observations pair up.
+test "whatever the dates, a withdrawal loses no other trouble or hold" {
+  for seed in 0..2000 { play(seed, :wild, expect_same_trouble) }
+}
+
+fn expect_same_trouble(found: Evidence, expected: Evidence) {
+  expect found.last_trouble == expected.last_trouble
+  expect found.trouble_source == expected.trouble_source
+  expect found.last_from_crew == expected.last_from_crew
+}
+
+fn hearing(power_out: Bool, observed: Int, heard: Int, by: Text? = none) -> Heard {
+  seen = Observation { power_out, observed_at: at(observed) }
+  Heard { seen, by, at: at(heard), freshness: 5m }
+}
+
+test "a slow feed's answer during a hold still pairs up with good service from before it" {
+  var journal = Journal.new(Evidence.new())
+  journal.add(hearing(false, 650, 640, "Ann"))
+  journal.add(hearing(true, 650, 670, "Bo"))
+  for (observed, heard) in [(400, 700), (710, 730), (1110, 1130)] {
+    journal.add(hearing(false, observed, heard))
+  }
+
+  journal.keep_only([Report { region: "a", seen: hearing(false, 650, 640).seen, by: "Ann" }])
+  expect journal.evidence().cleared_at == at(650)
+}
+
+test "trouble that's heard during a hold, after the clock is set back, outlasts the withdrawal" {
+  var journal = Journal.new(Evidence.new())
+  journal.add(hearing(false, 460, 460))
+  journal.add(hearing(true, 530, 550, "Ann"))
+  journal.add(hearing(false, 580, 580))
+  journal.add(hearing(true, 430, 610))
+  journal.add(hearing(false, -6630, -6530))
+  journal.add(hearing(true, -6510, -6470))
+  journal.keep_only([])
+  expect journal.evidence().status() == :outage
+}
+
+test "the feed's latest trouble is still the source, once a clock that's set back has capped it" {
+  var journal = Journal.new(Evidence.new())
+  journal.add(hearing(true, 20, 20, "Ann"))
+  journal.add(hearing(true, 40, 40, "Bo"))
+  journal.add(hearing(true, 10, 60))
+  journal.add(hearing(true, 30, 90))
+  journal.add(hearing(true, 0, 120))
+  journal.add(hearing(false, -7200, -7200))
+  journal.keep_only([Report { region: "a", seen: hearing(true, 20, 20).seen, by: "Ann" }])
+  expect journal.evidence().trouble_source == :feed
+}
+
+test "a journal doesn't grow with the rounds" {
+  var rng = random.new(1), journal = Journal.new(Evidence.new())
+  for heard in story(edit rng, each(Manner.all), 50_000, 0) {
+    journal.add(heard)
+    expect journal.answers.size <= 12 and journal.past.is_empty()
+  }
+}
