@@ -1,6 +1,7 @@
 // What the worker remembers from one round to the next, and how a round changes it.
 import bytes { Bytes }
 import ./crew { Report }
+import ./journal { Heard, Journal }
 import ./notice { Answer, Entry, Notice }
 import ./region { Evidence }
 
@@ -11,6 +12,8 @@ pub type State {
   // The crew reports that `regions` has taken in. They're saved together, so none counts twice.
   // Their numbers wouldn't do, since those start again if the reports file is lost.
   taken: Set<Report> = Set(),
+  // What it takes to withdraw those reports. A region that has had none has no journal.
+  journals: Map<Text, Journal> = Map(),
 }
 
 pub State is Bytes { is_saved = true }
@@ -60,7 +63,7 @@ pub fn State.take_in(
     }
 
     @taken.add(report)
-    @regions[report.region] = @evidence(report.region).after(report.seen, :crew, now, freshness)
+    @hear(report.region, Heard { seen: report.seen, by: report.by, at: now, freshness })
   }
 }
 
@@ -79,6 +82,20 @@ fn State.waiting(self, reports: [Report], listed: Set<Text>) -> List<Report> {
   reports
     .filter(report => listed.has(report.region) and not @has_taken(report))
     .sorted_by(report => report.seen.observed_at)
+}
+
+// Takes back any of these reports that were taken in, as if they never had been.
+pub fn State.withdraw(edit self, withdrawn: Set<Report>) {
+  changed = Set.of(withdrawn.intersection(@taken).map(report => report.region))
+  if changed.is_empty() { return }
+
+  @taken.remove_all(withdrawn)
+  remaining = @taken.keys().group_by(report => report.region)
+  for name in changed {
+    edit kept = @journals.get_or_insert(name, Journal.new(@evidence(name)))
+    kept.keep_only(remaining.get(name) else [])
+    @regions[name] = kept.evidence()
+  }
 }
 
 // Takes in a round's answers, which has one for each region, and returns the notice for them.
@@ -139,7 +156,8 @@ pub fn State.close_round(edit self, answers: [Answer], now: Moment, freshness: D
         }
     }
 
-    @hear(answer, now, freshness)
+    seen = answer.seen else continue
+    @hear(answer.region, Heard { seen, by: none, at: now, freshness })
   }
 
   next = @last_sequence.checked_add(1) else panic("sequence numbers stay far below 2^63")
@@ -150,9 +168,12 @@ pub fn State.close_round(edit self, answers: [Answer], now: Moment, freshness: D
   Notice.of(@last_sequence, now, entries)
 }
 
-fn State.hear(edit self, answer: Answer, now: Moment, freshness: Duration) {
-  seen = answer.seen else return
-  @regions[answer.region] = @evidence(answer.region).after(seen, :feed, now, freshness)
+fn State.hear(edit self, name: Str, heard: Heard) {
+  before = @evidence(name)
+  @regions[name] = heard.added_to(before)
+  if heard.by is not none or @journals.has(name) {
+    @journals.get_or_insert(name, Journal.new(before)).add(heard)
+  }
 }
 
 spec fn has_distinct_regions(answers: [Answer]) -> Bool {

@@ -173,3 +173,79 @@ test "as_of and source take account of crews, and confirmed speaks of the feed a
     expect entry.as_of == at(as_of) and entry.source == source
   }
 }
+
+// ## Withdrawals
+
+// The region's entry in brief, in a round that its feed misses.
+fn State.last_known(edit self, seconds: Int) -> Text {
+  entry = @close_round([missed("a")], at(seconds), 5m).regions[0]
+  (some(as_of), some(source)) = (entry.as_of, entry.source) else return entry.status.name
+  "{entry.status.name} at {(as_of - at(0)).seconds()} by {source.name}"
+}
+
+test "a withdrawal gives a region with a dead feed its last known status back" {
+  cases: [(List<Answer>, Str)] = [
+    ([], "unknown"),
+    ([on("a", 10)], "unknown"),
+    ([out("a", 0), on("a", 10)], "outage at 0 by feed"),
+    ([out("a", 0), on("a", 10), on("a", 20)], "in_service at 20 by feed"),
+    ([out("a", 40)], "outage at 40 by feed"),
+  ]
+  mistake = crew(out("a", each(-9000, 40)))
+  for (answers, expected) in cases {
+    var state = State.new()
+    for answer in answers { _ = state.round(40, [answer]) }
+    expect state.round_with(60, [mistake], [missed("a")]) == "outage?: a outage?"
+    state.withdraw(Set.of([mistake]))
+    expect state.last_known(9000) == expected
+  }
+}
+
+test "old good service doesn't clear the feed's trouble that a withdrawn report had outdated" {
+  is_heard_first = each(true, false)
+  mistake = crew(out("a", 50))
+  var state = State.new()
+  _ = state.round(30, [if is_heard_first { out("a", 30) } else { missed("a") }])
+  _ = state.round_with(60, [mistake], [if is_heard_first { missed("a") } else { out("a", 30) }])
+  state.withdraw(Set.of([mistake]))
+  for observed in [10, 20, 30, 40] {
+    expect state.round(90, [on("a", observed)]) == "outage?: a outage?"
+  }
+
+  expect state.round(90, [on("a", 45)]) == "in_service: a in_service"
+}
+
+test "good service from during a hold counts once that's withdrawn, but not if it was lifted" {
+  (first, lift, second) = (crew(out("a", 0)), crew(on("a", 70)), crew(out("a", 80)))
+  var state = State.new()
+  _ = state.round_with(30, [first], [on("a", 30)])
+  _ = state.round(60, [on("a", 60)])
+  _ = state.round_with(90, [lift, second], [missed("a")])
+  state.withdraw(Set.of([second]))
+  expect state.last_known(120) == "outage at 0 by crew"
+  state.withdraw(Set.of([first, second]))
+  expect state.last_known(150) == "in_service at 70 by crew"
+}
+
+test "the hold passes to an out that remains, and no other region changes" {
+  remaining_at = each(0, 10, 20)
+  mistake = crew(out("a", 10))
+  reports = [mistake, crew(out("a", remaining_at), "Unit 9"), crew(out("b", 10))]
+  var state = State.new()
+  _ = state.round_with(30, reports, [on("a", 30), on("b", 30)])
+  state.withdraw(Set.of([mistake]))
+  for now in [60, 90] {
+    expect state.round(now, [on("a", now), on("b", now)]) == "outage?: a outage?, b outage?"
+  }
+
+  expect state.last_known(120) == "outage at {remaining_at} by crew"
+}
+
+test "good service that was stale when it was heard doesn't count after a withdrawal" {
+  mistake = crew(out("a", 5))
+  var state = State.new()
+  _ = state.round_with(5, [mistake], [out("a", 0)])
+  for observed in [10, 20] { _ = state.close_round([on("a", observed)], at(100), 1m) }
+  state.withdraw(Set.of([mistake]))
+  expect state.last_known(120) == "outage at 0 by feed"
+}
