@@ -24,6 +24,7 @@ fn Heard.was_recent(self) -> Bool { region.is_recent(@seen.observed_at, @at, @fr
 fn Heard.was_confirmation(self) -> Bool { not @seen.power_out and @was_recent() }
 
 pub type Journal {
+  // This may include crew reports, from a release that kept no journal.
   start: Evidence,
   // What was heard up to the last crew report, and the evidence that this leaves.
   past: List<Heard> = [],
@@ -54,6 +55,10 @@ pub fn Journal.add(edit self, heard: Heard) {
 pub fn Journal.keep_only(edit self, remaining: [Report]) {
   kept = Set.of(remaining.map(report => (report.seen, report.by)))
   @past.retain(heard => heard.by is none or heard.by is some(by) and kept.has((heard.seen, by)))
+
+  journaled = Set.of(@past.filter_map(heard => heard.by.map(by => (heard.seen, by))))
+  older = remaining.filter(report => not journaled.has((report.seen, report.by)))
+  @start = @start.with_only(older.map(report => report.seen))
   @after_past = replay(@start, @past)
 }
 

@@ -39,6 +39,9 @@ pub type Evidence {
   pub readonly healthy_source: Source = :feed,
   // The latest crew report, by its own time. While that says out, it holds the region.
   pub readonly last_from_crew: Observation? = none,
+  // The feed may have had trouble as late as this, which a withdrawn report overwrote. That can
+  // only be so if the report was taken in by a release that kept no journal.
+  pub readonly possible_trouble: Moment? = none,
 }
   claim if @last_healthy is some(healthy) and @last_trouble is some(trouble) { healthy > trouble }
   claim if @cleared_at is some(cleared) and @last_trouble is some(trouble) { cleared > trouble }
@@ -79,13 +82,14 @@ pub fn Evidence.after(
         and @last_healthy is some(first)
         and first != seen.observed_at
         and [first, seen.observed_at].all(at => is_recent(at, now, freshness))
-        and (@last_trouble is none
-          or @last_trouble is some(trouble) and seen.observed_at > trouble))
+        and (@last_trouble is none or @last_trouble is some(trouble) and seen.observed_at > trouble)
+        and @is_after_possible_trouble(seen.observed_at))
   }
 
   // A healthy observation that counts isn't thrown away, so restoration is always within reach.
   claim if not seen.power_out
       and not result.is_held()
+      and @is_after_possible_trouble(seen.observed_at)
       and is_recent(seen.observed_at, now, freshness)
       and (@last_trouble is none or @last_trouble is some(trouble) and seen.observed_at > trouble) {
     result.last_healthy is some(kept)
@@ -120,6 +124,7 @@ pub fn Evidence.after(
       and not (source == :crew and @is_latest_from_crew(seen))
       and seen.observed_at <= trouble
       and trouble - now <= 1h
+      and (@possible_trouble else now) - now <= 1h
       and [@cleared_at, @last_healthy].all(kept => (kept else now) - now <= 10s) {
     is_same_trouble = source == :feed and seen.power_out and seen.observed_at == trouble
     result == if is_same_trouble { Evidence { ..self, trouble_source: :feed } } else { self }
@@ -155,14 +160,51 @@ pub fn Evidence.after(
   }
 }
 
-fn Evidence.with_trouble_by(self, latest: Moment) -> Evidence {
+// Returns the evidence with no crew reports but `remaining`, as far as that can be told without a
+// journal. Good service that the others wiped out doesn't come back.
+pub fn Evidence.with_only(self, remaining: [Observation]) -> Evidence {
+  last_out = latest_time(remaining, power_out: true)
+  last_on = latest_time(remaining, power_out: false)
+  unheld = Evidence {
+    ..self,
+    last_from_crew: last_on.map(observed_at => Observation { power_out: false, observed_at }),
+  }.with_crew_trouble_by(last_out)
+
+  observed_at = last_out else return unheld
+  seen = Observation { power_out: true, observed_at }
+  if not unheld.is_latest_from_crew(seen) { return unheld }
+  Evidence { ..unheld.started_over(observed_at, :crew), last_from_crew: seen }
+}
+
+fn latest_time(reports: [Observation], power_out: Bool) -> Moment? {
+  reports.filter(seen => seen.power_out == power_out).map(seen => seen.observed_at).max()
+}
+
+fn Evidence.with_crew_trouble_by(self, last_out: Moment?) -> Evidence {
   trouble = @last_trouble else return self
-  Evidence { ..self, last_trouble: min(trouble, latest) }
+  if @trouble_source == :feed or last_out is some(at) and at >= trouble { return self }
+  Evidence {
+    ..self,
+    last_trouble: last_out,
+    possible_trouble: max(trouble, @possible_trouble else trouble),
+  }
+}
+
+fn Evidence.with_trouble_by(self, latest: Moment) -> Evidence {
+  Evidence {
+    ..self,
+    last_trouble: @last_trouble.map(at => min(at, latest)),
+    possible_trouble: @possible_trouble.map(at => min(at, latest)),
+  }
 }
 
 fn Evidence.is_after_trouble(self, at: Moment) -> Bool {
   trouble = @last_trouble else return true
   at > trouble
+}
+
+pub spec fn Evidence.is_after_possible_trouble(self, at: Moment) -> Bool {
+  if @possible_trouble is some(possible) { at > possible } else { true }
 }
 
 // This is so only once our clock has been set back.
@@ -231,6 +273,7 @@ fn Evidence.after_healthy(
   freshness: Duration,
 ) -> Evidence {
   if @is_held() or not is_recent(at, now, freshness) or not @is_after_trouble(at) { return self }
+  if @possible_trouble is some(possible) and at <= possible { return self }
 
   recent = if @last_healthy is some(kept) and is_recent(kept, now, freshness) { kept } else { none }
   healthy_source = if becomes_source(source, at, recent) { source } else { @healthy_source }

@@ -121,6 +121,7 @@ pub fn replay(reports: [Report], freshness: Duration) -> Evidence {
   }
 
   // No trouble is forgotten, and none is made up.
+  claim result.possible_trouble is none
   claim if result.status() == :unknown { not reports.any(report => report.seen.power_out) }
   claim if result.status() == :outage { reports.any(report => report.seen.power_out) }
 
@@ -205,6 +206,7 @@ pub proof fn two_confirmations_restore(
   require is_healthy_and_recent(Report { ..first, heard: second.heard }, freshness)
   require first.seen.observed_at < second.seen.observed_at
   require if evidence.last_trouble is some(trouble) { first.seen.observed_at > trouble }
+  require evidence.is_after_possible_trouble(first.seen.observed_at)
   require if evidence.last_from_crew is some(last) and last.power_out {
     first.source == :crew and first.seen.observed_at > last.observed_at
   }

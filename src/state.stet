@@ -171,7 +171,7 @@ pub fn State.close_round(edit self, answers: [Answer], now: Moment, freshness: D
 fn State.hear(edit self, name: Str, heard: Heard) {
   before = @evidence(name)
   @regions[name] = heard.added_to(before)
-  if heard.by is not none or @journals.has(name) {
+  if heard.by is not none or before.last_from_crew is not none or @journals.has(name) {
     @journals.get_or_insert(name, Journal.new(before)).add(heard)
   }
 }

@@ -249,3 +249,60 @@ test "good service that was stale when it was heard doesn't count after a withdr
   state.withdraw(Set.of([mistake]))
   expect state.last_known(120) == "outage at 0 by feed"
 }
+
+// The release before withdrawals saved this, with a out at 30 by its feed, and at 50 by Unit 7.
+const held_state = "837701044f2ef362416186bf0d216b5c79f69b96a5a8bb82e73360961e8070932b17650601c010"
+  + "cde0c031e01e8070932b176506e061832f96bf9867fd82e73360961e8070932b1765060146556e697420374161"
+  + "1d603a5d18a301"
+
+fn older_held_state() -> State {
+  saved = codec.from_hex(held_state) else panic("this is hex")
+  bytes.try_decode<State>(saved) else panic("an older state can be read")
+}
+
+test "an older state's report can be withdrawn, and old good service still restores nothing" {
+  var state = older_held_state()
+  expect state.last_known(90) == "outage at 50 by crew"
+  state.withdraw(Set.of([crew(out("a", 50))]))
+  for observed in [10, 20, 50, 60] {
+    expect state.round(120, [on("a", observed)]) == "unknown?: a unknown?"
+  }
+
+  expect state.round(120, [on("a", 70)]) == "in_service: a in_service"
+}
+
+test "in an older state, the feed's trouble counts once it's heard again" {
+  is_heard_during_hold = each(true, false)
+  var state = older_held_state()
+  if is_heard_during_hold { _ = state.round(90, [out("a", 30)]) }
+  state.withdraw(Set.of([crew(out("a", 50))]))
+  if not is_heard_during_hold { _ = state.round(90, [out("a", 30)]) }
+  expect state.last_known(120) == "outage at 30 by feed"
+}
+
+test "withdrawing a new report leaves an older state's hold, and the other way round" {
+  (withdrawn_at, remaining_at) = each((80, 50), (50, 80))
+  var state = older_held_state()
+  _ = state.round_with(90, [crew(out("a", 80))], [on("a", 90)])
+  state.withdraw(Set.of([crew(out("a", withdrawn_at))]))
+  _ = state.round(120, [on("a", 120)])
+  expect state.last_known(150) == "outage at {remaining_at} by crew"
+}
+
+test "in an older state, a withdrawal leaves what the feed and the other reports are known to show" {
+  cases: [(List<Answer>, Answer, Str, Bool)] = [
+    ([], out("a", 30), "outage at 30 by feed", false),
+    ([out("a", 30)], missed("a"), "outage at 30 by crew", true),
+    ([out("a", 10), on("a", 10)], missed("a"), "outage at 10 by crew", true),
+    ([out("a", 10), on("a", 20)], missed("a"), "outage at 10 by crew", false),
+    ([on("a", 40)], on("a", 50), "in_service at 50 by feed", false),
+  ]
+  mistake = crew(out("a", 30), "Unit 9")
+  for (others, answer, expected, is_held) in cases {
+    var state = State.new()
+    _ = state.round_with(60, others.map(other => crew(other)) + [mistake], [answer])
+    state.journals.clear()
+    state.withdraw(Set.of([mistake]))
+    expect state.last_known(90) == expected and state.evidence("a").is_held() == is_held
+  }
+}
