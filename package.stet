@@ -5,4 +5,4 @@ limits src/main.stet
   may run nothing
   may connect to config, $PUBLISHER_URL with PUBLISHER_TOKEN
   may read $1
-  may edit $2
+  may edit $2, $1/reports

@@ -28,6 +28,8 @@ pub Options is cli.Cli { regions as "REGIONS", state as "STATE", command as "COM
 pub type Command =
   // record that a crew saw the power out or on
   | report(regions: cli.File, state: cli.File, region: Text, word: Text, Witness)
+  // withdraw a mistaken report of an outage
+  | withdraw(state: cli.File, number: Text)
   // list the crew reports
   | reports(state: cli.File)
 

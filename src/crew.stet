@@ -42,13 +42,27 @@ pub fn Report.parse(region_name: Str, word: Str, at: Str, by: Str, now: Moment) 
   Report { region: region_name, seen: Observation { power_out: word == "out", observed_at }, by }
 }
 
-pub fn Report.line(self, number: Int) -> Text {
-  word = if @seen.power_out { "out" } else { "on" }
-  "{number}: {@region} {word} at {time.format(@seen.observed_at)} by {@by}"
+// A report as it stands in the record.
+pub data Recorded { number: Int, report: Report, is_withdrawn: Bool }
+
+pub fn Recorded.line(self) -> Text {
+  word = if @report.seen.power_out { "out" } else { "on" }
+  at = time.format(@report.seen.observed_at)
+  mark = if @is_withdrawn { " (withdrawn)" } else { "" }
+  "{@number}: {@report.region} {word} at {at} by {@report.by}{mark}"
 }
 
-// Every report, in the order of recording. A report's number is its position, counting from 1.
-pub type Reports { pub readonly all: List<Report> = [] }
+// Why a report can't be withdrawn.
+pub table Refusal | message: LogLine {
+  unknown_number  | "no report has that number"
+  not_an_outage   | "it says on, and only an out can be withdrawn"
+}
+
+pub type Reports {
+  // Every report, in the order of recording. A report's number is its position, counting from 1.
+  pub readonly all: List<Report> = [],
+  pub readonly withdrawn: Set<Report> = Set(),
+}
 
 pub Reports is Bytes { is_saved = true }
 
@@ -64,4 +78,18 @@ pub fn Reports.record(edit self, report: Report) -> Int {
   if @all.find(report) is some(index) { return index + 1 }
   @all.push(report)
   @all.size
+}
+
+pub fn Reports.withdraw(edit self, number: Int) {
+  if not (1 <= number <= @all.size) { fail Refusal.unknown_number }
+  report = @all[number - 1]
+  if not report.seen.power_out { fail Refusal.not_an_outage }
+  @withdrawn.add(report)
+}
+
+pub fn Reports.numbered(self, number: Int) -> Recorded {
+  require 1 <= number <= @all.size
+
+  report = @all[number - 1]
+  Recorded { number, report, is_withdrawn: @withdrawn.has(report) }
 }

@@ -2,7 +2,7 @@
 import error
 import io
 import ./config { Witness }
-import ./crew { Report }
+import ./crew { Refusal, Report, Reports }
 import ./report_file
 import ./state { State }
 import ./state_folder
@@ -12,15 +12,20 @@ pub fn report(folder: Path, region: Str, word: Str, witness: Witness) -> u8 {
 
   // A line is printed only for a report that has been stored, and has the number that it was given.
   claim before Console.print(line) {
-    any report_file.record(_, stored) returned number { line == stored.line(number) }
+    any report_file.record(_, stored) returned recorded {
+      recorded.report == stored and line == recorded.line()
+    }
   }
 
   // What's refused isn't recorded.
   claim if result == 2 { report_file.record never called }
 
   entered = read_report(region, word, witness) catch e { return io.report(2, "outage-notice: {e}") }
-  number = report_file.record(folder, entered) catch e { return io.report(1, "outage-notice: {e}") }
-  Console.print(entered.line(number))
+  recorded = report_file.record(folder, entered) catch e {
+    return io.report(1, "outage-notice: {e}")
+  }
+
+  Console.print(recorded.line())
   0
 }
 
@@ -32,22 +37,51 @@ fn read_report(region: Str, word: Str, witness: Witness) -> Report {
   Report.parse(region, word, witness.at, witness.by, Clock.now())
 }
 
+pub fn withdraw(folder: Path, typed_number: Str) -> u8 {
+  claim never uses Http
+
+  // A line is printed only once the withdrawal has been stored.
+  claim before Console.print(line) {
+    any report_file.withdraw(_, number) returned recorded {
+      typed_number.to_int() == number and line == recorded.line()
+    }
+  }
+
+  number = typed_number.to_int() else return refuse(typed_number, :unknown_number)
+  recorded = report_file.withdraw(folder, number) catch e {
+    return match e {
+      Refusal(refusal) => refuse(typed_number, refusal)
+      else => io.report(1, "outage-notice: {e}")
+    }
+  }
+
+  Console.print(recorded.line())
+  0
+}
+
+fn refuse(number: Str, refusal: Refusal) -> u8 {
+  io.report(2, "outage-notice: can't withdraw {number}: {refusal.message}")
+}
+
 pub fn list(folder: Path) -> u8 {
   claim never uses files except [files.read, io.sync]
 
   // Loading the reports syncs the folder, so the state that was read before that is durable too.
   saved = state_folder.last_saved(folder) catch e { return io.report(1, "outage-notice: {e}") }
   reports = report_file.load(folder) catch e { return io.report(1, "outage-notice: {e}") }
-  for line in listing(reports.all, saved) { Console.print(line) }
+  for line in listing(reports, saved) { Console.print(line) }
   0
 }
 
-fn listing(reports: [Report], saved: State) -> List<Text> {
+fn listing(reports: Reports, saved: State) -> List<Text> {
   // Several crews may have seen the trouble that holds a region. The first to be recorded holds it.
   var held = Set<Text>(), lines = List<Text>()
-  for index, entered in reports {
-    line = entered.line(index + 1)
-    if not saved.has_taken(entered) {
+  for index, entered in reports.all {
+    recorded = reports.numbered(index + 1)
+    line = recorded.line()
+    if recorded.is_withdrawn {
+      lines.push(line)
+    } else if not saved.has_taken(entered) {
       lines.push("{line} (waiting)")
     } else if saved.evidence(entered.region).is_held_by(entered.seen) and held.add(entered.region) {
       lines.push("{line} (holding)")

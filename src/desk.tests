@@ -1,4 +1,5 @@
 // These tests run the desk's commands with no worker. Those with one are in main.tests.
+import codec
 import sim
 import server/scenarios {
   CommandResult, check_all_or_nothing, check_concurrent, move_clock, power_loss, read_file_bytes,
@@ -113,6 +114,7 @@ test "a mistyped state folder isn't created" {
   at_desk(() => {
     for _ in 0..2 {
       expect_failure(north_out.replace("data", folder), 1, folder)
+      expect_failure("withdraw {folder} 1", 1, folder)
       expect_failure("reports {folder}", 1, folder)
     }
   })
@@ -125,6 +127,7 @@ test "damaged reports are left as they are" {
     for size in 0..whole.size {
       write_file("data/reports", whole[..size])
       expect_failure(north_out, 1, "damaged")
+      expect_failure("withdraw data 1", 1, "damaged")
       expect_failure("reports data", 1, "damaged")
       expect read_file_bytes("data/reports") == whole[..size]
     }
@@ -140,6 +143,51 @@ test "with a damaged state, reports are still recorded, but their marks aren't g
     write_file("data/state", "not a state")
     expect run_command(north_out) == printed(north_line)
     expect_failure("reports data", 1, "damaged")
+    expect run_command("withdraw data 1") == printed(north_withdrawn)
+  })
+}
+
+// ## Withdrawals
+
+const north_withdrawn = "{north_line} (withdrawn)"
+
+test "a withdrawal is final, and the report keeps its number" {
+  at_desk(() => {
+    expect run_command(north_out) == printed(north_line)
+    expect run_command("withdraw data 1") == printed(north_withdrawn)
+    expect run_command("{record} North out --at 2025-12-20T09:00:00+01:00 --by 'Unit 7'")
+      == printed(north_withdrawn)
+    expect run_command("{record} 'Bay Road' on --at 2025-12-20T08:05:00Z --by 'Unit 9'")
+      == printed("2: Bay Road on at 2025-12-20T08:05:00.000Z by Unit 9")
+    expect_failure("withdraw data 2", 2, "2")
+    expect_failure("withdraw data 3", 2, "3")
+    expect run_command("withdraw data 1") == printed(north_withdrawn)
+    expect run_command("reports data") == printed("""
+      1: North out at 2025-12-20T08:00:00.000Z by Unit 7 (withdrawn)
+      2: Bay Road on at 2025-12-20T08:05:00.000Z by Unit 9 (waiting)
+      """)
+  })
+}
+
+test "a number that isn't an out's is refused by name, and changes nothing" {
+  number = each("2", "3", "0", "-1", "1.0", "one", "-9223372036854775808", "99999999999999999999")
+  at_desk(() => {
+    expect_failure("withdraw data {number}", 2, number)
+    expect read_file_bytes("data/reports") is none
+
+    _ = run_command(north_out)
+    _ = run_command(bay_on)
+    before = read_file_bytes("data/reports")
+    expect_failure("withdraw data {number}", 2, number)
+    expect read_file_bytes("data/reports") == before
+  })
+}
+
+test "a report that the release before withdrawals recorded can be withdrawn" {
+  saved = "81e158a1032f96bf9867fd82e73360961e00e0a4945d46060146556e69742037454e6f727468"
+  at_desk(() => {
+    write_file("data/reports", codec.from_hex(saved) else panic("this is hex"))
+    expect run_command("withdraw data 1") == printed(north_withdrawn)
   })
 }
 

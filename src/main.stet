@@ -1,5 +1,6 @@
 // outage-notice REGIONS STATE
 // outage-notice report REGIONS STATE REGION out|on --at TIME --by NAME
+// outage-notice withdraw STATE NUMBER
 // outage-notice reports STATE
 //
 // Polls each region's outage feed, and keeps one combined notice current at a publishing service.
@@ -79,6 +80,7 @@ fn main() -> u8 {
     none => run_worker(options)
     some(:report(_, state, region, word, witness)) =>
       desk.report(state.path(), region, word, witness)
+    some(:withdraw(state, number)) => desk.withdraw(state.path(), number)
     some(:reports(state)) => desk.list(state.path())
   }
 }

@@ -1,25 +1,39 @@
-// The file of crew reports in the state folder. Only `report` writes it, and the worker never does,
-// so the two share no lock.
+// The file of crew reports in the state folder. Only the desk's commands write it, and the worker
+// never does, so the two share no lock.
 import bytes
 import error
 import io
-import ./crew { Report, Reports }
+import ./crew { Recorded, Report, Reports }
 
-// Returns the report's number, once it would survive a power cut. Commands take turns at this.
-pub fn record(folder: Path, report: Report) -> Int {
+pub fn record(folder: Path, report: Report) -> Recorded {
+  update(folder, (edit reports) => {
+    number = reports.record(report)
+    reports.numbered(number)
+  })
+}
+
+pub fn withdraw(folder: Path, number: Int) -> Recorded {
+  update(folder, (edit reports) => {
+    reports.withdraw(number)
+    reports.numbered(number)
+  })
+}
+
+// Returns what `change` did, once that would survive a power cut. Commands take turns at this.
+fn update<E>(folder: Path, change: readonly fn(edit Reports) -> Recorded fails E) -> Recorded {
   check_folder(folder)
 
   // Whoever made the folder may not have synced its name.
   io.sync_parent(folder)
 
-  var number = 0
+  var changed: Recorded? = none
   io.update("{folder}/reports", contents => {
     var reports = if contents is some(saved) { decode(saved) } else { Reports.new() }
-    number = reports.record(report)
+    changed = change(edit reports)
     bytes.encode(reports)
   })
 
-  number
+  changed else panic("an update that succeeds has called its function")
 }
 
 // Returns the reports, once they would survive a power cut. It never waits for a command, since a
