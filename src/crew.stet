@@ -93,3 +93,6 @@ pub fn Reports.numbered(self, number: Int) -> Recorded {
   report = @all[number - 1]
   Recorded { number, report, is_withdrawn: @withdrawn.has(report) }
 }
+
+// The reports that haven't been withdrawn.
+pub fn Reports.standing(self) -> List<Report> { @all.filter(report => not @withdrawn.has(report)) }

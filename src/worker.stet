@@ -2,7 +2,7 @@
 import error
 import tasks
 import ./config { FeedList }
-import ./crew { Report }
+import ./crew { Reports }
 import ./feed { Feed }
 import ./notice { Answer, Notice }
 import ./publisher { Publisher }
@@ -23,7 +23,7 @@ pub data Worker {
 data Outcome { answer: Answer, failure: error.Error? }
 
 // What came of reading the crew reports. If they couldn't be read, there are none.
-data CrewOutcome { reports: List<Report>, failure: error.Error? }
+data CrewOutcome { reports: Reports, failure: error.Error? }
 
 // Runs a round in each interval, until it's canceled. Rounds never overlap.
 pub fn Worker.run(self, folder: StateFolder, edit state: State) {
@@ -67,11 +67,11 @@ fn Worker.run_round(self, folder: StateFolder, edit state: State) {
     Worker.ask_all called and after Worker.ask_all(_) returned _ { Clock.now returned now }
   }
 
-  // The reports that were read are taken in first, for just the listed regions, by that same time.
+  // The reports that stand are taken in first, for just the listed regions, by that same time.
   claim before State.close_round(_, _, now, _) { State.take_in(now: now) called }
   claim before State.take_in(_, reports, listed, _, _) {
     State.close_round never called
-      and (last read_reports returned from_crews and reports == from_crews.reports)
+      and (last read_reports returned from_crews and reports == from_crews.reports.standing())
       and every name: Text {
         listed.has(name) == @feeds.all.any(feed => feed.region == name)
       }
@@ -84,7 +84,9 @@ fn Worker.run_round(self, folder: StateFolder, edit state: State) {
   outcomes = @ask_all()
   from_crews = read_reports(folder)
   now = Clock.now()
-  state.take_in(from_crews.reports, Set.of(@feeds.all.map(feed => feed.region)), now, @freshness)
+  listed = Set.of(@feeds.all.map(feed => feed.region))
+  state.withdraw(from_crews.reports.withdrawn)
+  state.take_in(from_crews.reports.standing(), listed, now, @freshness)
   issued = state.close_round(outcomes.map(outcome => outcome.answer), now, @freshness)
   @save_and_publish(folder, state, issued)
   if from_crews.failure is some(e) { Log.line("can't read the crew reports: {e}") }
@@ -116,14 +118,14 @@ fn ask(feed: Feed) -> Outcome {
 }
 
 fn read_reports(folder: StateFolder) -> CrewOutcome {
-  claim every report_file.load(_) returned loaded { result.reports == loaded.all }
+  claim every report_file.load(_) returned loaded { result.reports == loaded }
 
   // A round that's stopped still saves what the feeds said, and the reports come before that.
   reports = as_cleanup(() => report_file.load(folder.path)) catch e {
-    return CrewOutcome { reports: [], failure: error.other("{e}") }
+    return CrewOutcome { reports: Reports.new(), failure: error.other("{e}") }
   }
 
-  CrewOutcome { reports: reports.all, failure: none }
+  CrewOutcome { reports, failure: none }
 }
 
 fn Worker.save_and_publish(self, folder: StateFolder, state: State, issued: Notice) {
