@@ -226,3 +226,39 @@ test "a killed command's report outlasts a power cut, once another command has p
       == if was_printed { "{north_line} (waiting)\n" } else { "" }
   })
 }
+
+test "a withdrawal is recorded whole or not at all, and outlasts a power cut once it's printed" {
+  at_desk(() => {
+    _ = run_command(north_out)
+    check_all_or_nothing("withdraw data 1", reads: ["reports data"])
+  })
+}
+
+test "a withdrawal and another command at once act as if one came first" {
+  second = each("withdraw data 1", "withdraw data 2", north_out, bay_on, "reports data")
+  at_desk(() => {
+    _ = run_command(north_out)
+    _ = run_command(north_out.replace("Unit 7", "Unit 9"))
+    check_concurrent("withdraw data 1", second, reads: ["reports data"])
+  })
+}
+
+test "a killed command's withdrawal outlasts a power cut, once another command has printed it" {
+  operation = each(1..=40)
+  next = each("withdraw data 1", north_out, "reports data")
+  at_desk(() => {
+    _ = run_command(north_out)
+    (_, killed) = sim.pause_at_file_operation(
+      operation,
+      1m,
+      () => run_command("withdraw data 1"),
+      caller => sim.kill(caller),
+    )
+    if operation == 40 { expect killed is none }  // So no operation was left out.
+
+    was_printed = run_command(next) == printed(north_withdrawn)
+    power_loss()
+    expect run_command("reports data")
+      == printed(if was_printed { north_withdrawn } else { "{north_line} (waiting)" })
+  })
+}

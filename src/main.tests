@@ -806,6 +806,42 @@ test "whatever fails, no printed report is lost, and the feed never clears its h
   })
 }
 
+test "whatever fails, no printed withdrawal is lost, and none lifts another report's hold" {
+  set_time_limit(120s)
+  with_services(() => {
+    Peers.set_reading("north", :on)
+    first = start_worker()
+    for region in ["south", "north", "north"] { tell_desk(region, "out") }
+    expect after_next_round() == "north outage?, south outage?"
+
+    runs = simulate(() => {
+      wait(15s)  // The commands run at once, just as a round begins.
+      finished = tasks.map([1, 3, 1], number => run_command("withdraw saved {number}"))
+      wait(45s)
+      finished
+    })
+
+    first.signal(:kill)
+    power_loss()
+    _ = start_worker()
+    wait(60s)
+
+    listed = run_command("reports saved").stdout
+    for run in runs {
+      expect listed.contains(run.stdout) and (run.exit_code != 0 or run.stdout != "")
+    }
+
+    south = if marks().starts_with("withdrawn") { "in_service" } else { "outage?" }
+    expect shown() == "north outage?, south {south}"
+
+    notices = Peers.received.sorted_by(sent => sent.sequence)
+    expect notices[1..].all(sent => sent.regions[0].status == :outage)
+    if notices.find_where(sent => sent.regions[1].status == :in_service) is some(ended) {
+      expect notices[ended..].all(sent => sent.regions[1].status == :in_service)
+    }
+  })
+}
+
 test "a report isn't taken in again after a power cut" {
   with_services(() => {
     _ = start_worker()
@@ -823,14 +859,15 @@ test "a report isn't taken in again after a power cut" {
 
 test "a command that's frozen at any step holds up neither a notice nor a stop" {
   operation = each(1..=40)
-  is_listing = each(false, true)
+  kind = each("report", "withdraw", "reports")
   with_services(() => {
     start_worker().signal(:kill)
     tell_desk("south", "out")
-    command: Text = if is_listing {
-      "reports saved"
-    } else {
-      report_command("north", "out", Clock.now())
+    if kind == "withdraw" { tell_desk("north", "out") }
+    command: Text = match kind {
+      "report" => report_command("north", "out", Clock.now())
+      "withdraw" => "withdraw saved 2"
+      else => "reports saved"
     }
 
     (run, frozen) = sim.pause_at_file_operation(

@@ -71,6 +71,17 @@ def report_twice(index, region, crew):
     return line
 
 
+# Kills a first try too, and tries again only if that printed nothing.
+def withdraw(line):
+    number = line.split(":")[0]
+    command = [PROGRAM, "withdraw", "state", number]
+    first = subprocess.Popen(command, stdout=subprocess.PIPE, text=True)
+    time.sleep(int(number) % 20 / 500)
+    first.kill()
+    printed = first.communicate()[0] or subprocess.check_output(command, text=True)
+    assert printed == f"{line} (withdrawn)\n"
+
+
 def listing():
     return subprocess.check_output([PROGRAM, "reports", "state"], text=True).splitlines()
 
@@ -139,6 +150,18 @@ try:
 
     for region in REGIONS:
         report(region, "on", now(), CREWS[0])
+
+    # Every region gets mistaken reports, and all but the first are withdrawn.
+    mistakes = [(region, "out", now(), crew) for crew in CREWS[:5] for region in REGIONS]
+    with concurrent.futures.ThreadPoolExecutor(50) as pool:
+        kept, *others = pool.map(report, *zip(*mistakes))
+        assert all(entry["status"] == "outage" for entry in next_notice()["regions"])
+        list(pool.map(withdraw, others))
+    found = [entry["status"] for entry in next_notice()["regions"]]
+    assert found == ["outage"] + ["in_service"] * (len(REGIONS) - 1), found
+    marked = {f"{kept} (holding)", *(f"{line} (withdrawn)" for line in others)}
+    assert {line for line in listing() if line.endswith(")")} == marked
+    withdraw(kept)
 
     frozen = freeze_a_writer()
     next_notice()
