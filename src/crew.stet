@@ -75,12 +75,24 @@ pub fn Reports.record(edit self, report: Report) -> Int {
   // No report is lost, renumbered or recorded twice.
   claim @all == if (old @all).has(report) { old @all } else { old @all + [report] }
 
+  // Entering a withdrawn report again doesn't bring it back.
+  claim identical(@withdrawn, old @withdrawn)
+
   if @all.find(report) is some(index) { return index + 1 }
   @all.push(report)
   @all.size
 }
 
 pub fn Reports.withdraw(edit self, number: Int) {
+  // Any `out` can be withdrawn, and nothing else. Every report keeps its number.
+  claim succeeds == (1 <= number <= @all.size and @all[number - 1].seen.power_out)
+  claim @all == old @all
+
+  // Only that report is withdrawn, and no withdrawal is undone.
+  claim every other: Report {
+    @withdrawn.has(other) == ((old @withdrawn).has(other) or succeeds and other == @all[number - 1])
+  }
+
   if not (1 <= number <= @all.size) { fail Refusal.unknown_number }
   report = @all[number - 1]
   if not report.seen.power_out { fail Refusal.not_an_outage }
@@ -95,4 +107,10 @@ pub fn Reports.numbered(self, number: Int) -> Recorded {
 }
 
 // The reports that haven't been withdrawn.
-pub fn Reports.standing(self) -> List<Report> { @all.filter(report => not @withdrawn.has(report)) }
+pub fn Reports.standing(self) -> List<Report> {
+  claim every report: Report {
+    result.has(report) == (@all.has(report) and not @withdrawn.has(report))
+  }
+
+  @all.filter(report => not @withdrawn.has(report))
+}

@@ -32,6 +32,7 @@ pub type Journal {
   // The feed's answers since then. Only the few that matter are kept.
   answers: List<Heard> = [],
 }
+  claim every answer in @answers { answer.by is none }
 
 pub Journal is Bytes
 
@@ -53,6 +54,12 @@ pub fn Journal.add(edit self, heard: Heard) {
 
 // Forgets every crew report but those in `remaining`.
 pub fn Journal.keep_only(edit self, remaining: [Report]) {
+  // The hold goes by those reports, and by no other.
+  claim every report in remaining { @evidence().accounts_for(report.seen) }
+  claim if @evidence().last_from_crew is some(last) {
+    any report in remaining { report.seen == last }
+  }
+
   kept = Set.of(remaining.map(report => (report.seen, report.by)))
   @past.retain(heard => heard.by is none or heard.by is some(by) and kept.has((heard.seen, by)))
 
@@ -95,6 +102,14 @@ fn may_reach_back(answers: [Heard], index: Int) -> Bool {
 }
 
 fn replay(start: Evidence, history: [Heard]) -> Evidence {
+  claim if start.last_from_crew is some(last) { result.accounts_for(last) }
+  claim every heard in history {
+    if heard.by is not none { result.accounts_for(heard.seen) }
+  }
+
+  claim result.last_from_crew == start.last_from_crew
+    or any heard in history { heard.by is not none and result.last_from_crew == heard.seen }
+
   var evidence = start
   for heard in history { evidence = heard.added_to(evidence) }
   evidence

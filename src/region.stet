@@ -66,6 +66,13 @@ pub fn Evidence.is_held_by(self, seen: Observation) -> Bool {
   seen.power_out and @last_from_crew == seen
 }
 
+// Whether the crew report that decides the hold is `seen`, or one that overrides it.
+pub spec fn Evidence.accounts_for(self, seen: Observation) -> Bool {
+  @last_from_crew is some(last)
+    and seen.observed_at <= last.observed_at
+    and if seen.power_out and seen.observed_at == last.observed_at { last.power_out }
+}
+
 // Returns the evidence once `seen` has been heard from `source` at the time `now`.
 pub fn Evidence.after(
   self,
@@ -163,6 +170,17 @@ pub fn Evidence.after(
 // Returns the evidence with no crew reports but `remaining`, as far as that can be told without a
 // journal. Good service that the others wiped out doesn't come back.
 pub fn Evidence.with_only(self, remaining: [Observation]) -> Evidence {
+  claim every seen in remaining { result.accounts_for(seen) }
+  claim if result.last_from_crew is some(last) { remaining.has(last) }
+
+  // It restores nothing, and lets no older good service count than before.
+  claim if result.status() == :in_service { @status() == :in_service }
+  claim every at: Moment {
+    if result.is_after_trouble(at) and result.is_after_possible_trouble(at) {
+      @is_after_trouble(at) and @is_after_possible_trouble(at)
+    }
+  }
+
   last_out = latest_time(remaining, power_out: true)
   last_on = latest_time(remaining, power_out: false)
   unheld = Evidence {
@@ -181,6 +199,8 @@ fn latest_time(reports: [Observation], power_out: Bool) -> Moment? {
 }
 
 fn Evidence.with_crew_trouble_by(self, last_out: Moment?) -> Evidence {
+  proved require not @is_held()
+
   trouble = @last_trouble else return self
   if @trouble_source == :feed or last_out is some(at) and at >= trouble { return self }
   Evidence {

@@ -86,16 +86,57 @@ fn State.waiting(self, reports: [Report], listed: Set<Text>) -> List<Report> {
 
 // Takes back any of these reports that were taken in, as if they never had been.
 pub fn State.withdraw(edit self, withdrawn: Set<Report>) {
+  claim @last_sequence == old @last_sequence
+  claim every report: Report {
+    @has_taken(report) == ((old self).has_taken(report) and not withdrawn.has(report))
+  }
+
+  // A region that loses a report is held just when the reports that remain call for it.
+  claim every name: Text {
+    if (old self).has_taken_any(withdrawn, name) {
+      @evidence(name).is_held() == calls_for_hold(@taken, name)
+    }
+  }
+
+  // No other region changes, and none does for a report that was never taken in.
+  claim every name: Text {
+    if not (old self).has_taken_any(withdrawn, name) {
+      @evidence(name) == (old self).evidence(name)
+        and @journals.get(name) == (old @journals).get(name)
+    }
+  }
+
   changed = Set.of(withdrawn.intersection(@taken).map(report => report.region))
   if changed.is_empty() { return }
 
   @taken.remove_all(withdrawn)
+  spec taken = @taken
   remaining = @taken.keys().group_by(report => report.region)
   for name in changed {
-    edit kept = @journals.get_or_insert(name, Journal.new(@evidence(name)))
-    kept.keep_only(remaining.get(name) else [])
-    @regions[name] = kept.evidence()
+    invariant identical(@taken, taken)
+    invariant every other: Text {
+      if changed.has(other) and not _rest.has(other) {
+        @evidence(other).is_held() == calls_for_hold(taken, other)
+      } else {
+        @evidence(other) == (old self).evidence(other)
+          and @journals.get(other) == (old @journals).get(other)
+      }
+    }
+
+    @rebuild(name, remaining.get(name) else [])
   }
+}
+
+fn State.rebuild(edit self, name: Text, remaining: [Report]) {
+  proved require every report: Report {
+    remaining.has(report) == (@taken.has(report) and report.region == name)
+  }
+
+  claim @evidence(name).is_held() == calls_for_hold(@taken, name)
+
+  edit kept = @journals.get_or_insert(name, Journal.new(@evidence(name)))
+  kept.keep_only(remaining)
+  @regions[name] = kept.evidence()
 }
 
 // Takes in a round's answers, which has one for each region, and returns the notice for them.
@@ -173,6 +214,23 @@ fn State.hear(edit self, name: Str, heard: Heard) {
   @regions[name] = heard.added_to(before)
   if heard.by is not none or before.last_from_crew is not none or @journals.has(name) {
     @journals.get_or_insert(name, Journal.new(before)).add(heard)
+  }
+}
+
+spec fn State.has_taken_any(self, reports: Set<Report>, name: Text) -> Bool {
+  any report: Report {
+    reports.has(report) and @has_taken(report) and report.region == name
+  }
+}
+
+// Whether a crew saw the region's power out, and no crew saw it on at a later time.
+spec fn calls_for_hold(reports: Set<Report>, name: Text) -> Bool {
+  any out: Report {
+    reports.has(out) and out.region == name and out.seen.power_out and every on: Report {
+      if reports.has(on) and on.region == name and not on.seen.power_out {
+        on.seen.observed_at <= out.seen.observed_at
+      }
+    }
   }
 }
 

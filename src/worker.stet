@@ -77,6 +77,12 @@ fn Worker.run_round(self, folder: StateFolder, edit state: State) {
       }
   }
 
+  // Before that, the round acts on every withdrawal that was read.
+  claim before State.take_in(_, _, _, _, _) { State.withdraw called }
+  claim before State.withdraw(_, withdrawn) {
+    last read_reports returned from_crews and withdrawn == from_crews.reports.withdrawn
+  }
+
   // Writing to the log takes time, and there may be a line for every feed, so those come last.
   claim before StateFolder.save(_, _) { Log.line never called }
   claim before Publisher.publish(_, _, _) { Log.line never called }
