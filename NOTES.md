@@ -75,6 +75,9 @@ The ticket for withdrawals is silent on these. Each says what happens until the 
 **Withdrawals**
 - The next round acts on a withdrawal even if the worker doesn't list the region. An earlier `out`
   that takes over the hold is listed as `(holding)` once that round has been saved.
+- Only a few of a feed's answers are kept from during a hold. If their dates went back and forth, or
+  most were nearly stale, a withdrawal may pair up other confirmations than all of them would have.
+  Those are still two that were recent when heard, and later than all trouble.
 - A NUMBER that isn't a whole number is refused like one that no report has.
 - Withdrawals are kept in the reports file. If that's lost, those that a round has saved stay in
   effect, but the same report can be entered afresh.

@@ -2,7 +2,8 @@
 A worker that keeps one public power outage notice current. In each round it asks every region's
 feed at once, retries failures until a deadline, and sends one combined notice to a publishing
 service. It declares service restored only after two fresh confirmations. The desk can also enter
-what crews report. NOTES.md has the rules that must always hold, and the open questions.
+what crews report, and withdraw a mistaken outage. NOTES.md has the rules that must always hold, and
+the open questions.
 
 ## Running it
 Build it with `stet release -o out/outage-notice`, and ship the whole of out/. Then:
@@ -31,10 +32,10 @@ for each feed, or 1 if its URL has a numeric address, since every feed may hang 
 
 It logs to standard error, and runs until SIGTERM or Ctrl-C, when it exits with 0. It exits with 2
 for a bad setting, and with 1 if the state folder is in use, damaged or can't be opened. A
-regions file named `report` or `reports` needs `./` before it.
+regions file named `report`, `reports` or `withdraw` needs `./` before it.
 
-A state folder from before crew reports still opens. Once this release has saved there, an older one
-refuses the state as damaged.
+An older release's state folder still opens. Once this release has saved the state or the reports,
+an older one refuses that file as damaged. So upgrade the worker before the desk's commands.
 
 ## Crew reports
 ```console
@@ -42,6 +43,8 @@ $ out/outage-notice report regions.json data North out --at 2025-12-20T08:00:00Z
 1: North out at 2025-12-20T08:00:00.000Z by Unit 7
 $ out/outage-notice reports data
 1: North out at 2025-12-20T08:00:00.000Z by Unit 7 (waiting)
+$ out/outage-notice withdraw data 1
+1: North out at 2025-12-20T08:00:00.000Z by Unit 7 (withdrawn)
 ```
 
 `report` records that someone saw the power `out` or `on`, and prints its line once that would
@@ -50,10 +53,14 @@ exits with 2 for a bad regions file, a region that isn't listed, another word, a
 or has control characters, or a time that isn't RFC 3339, is before 1970 or is over 10 seconds
 ahead.
 
-`reports` lists them all. One is `(waiting)` until a round has taken it in and saved that, and
-`(holding)` while it holds its region.
+`withdraw` takes back the `out` with that number for good, and prints its line once that would
+survive a power cut. Withdrawing or entering it again changes nothing, and prints the same marked
+line. It exits with 2 if no report has that number, or if it's an `on`.
 
-Both work with or without a worker, and need no publisher settings. They exit with 1 if the folder
+`reports` lists them all. One is `(waiting)` until a round has taken it in and saved that, and
+`(holding)` while it holds its region. One that's `(withdrawn)` has no other mark.
+
+All work with or without a worker, and need no publisher settings. They exit with 1 if the folder
 doesn't exist, or if the reports can't be read or stored. `reports` also does if the state can't be
 read. The reports are in the folder's file `reports`, which the worker has to be able to read.
 
@@ -65,6 +72,9 @@ times, and then the feeds' answers. If it can't read them, it logs that and publ
 - A later `on` lifts the hold, however stale it is. That alone restores nothing.
 - Otherwise a report is an observation like a feed's. So two crew reports can restore a region, and
   so can one with the feed's.
+- From the next round to close, a region goes on as if a withdrawn report had never been entered.
+  For that, the state keeps a few of the feed's answers from between each report and the next.
+  NOTES.md has the limits, such as for a report that the previous release took in.
 
 ## The services
 **A feed** answers a GET with a 2xx and this body. The time is RFC 3339, and says when the power was
@@ -109,7 +119,8 @@ notice's own `status` is `outage` if any region's is, and otherwise `unknown` if
 It's `confirmed` only if every region is.
 
 ## What's proved
-**A region's status,** whether its reports come from its feed or its crews
+**A region's status,** whether its reports come from its feed or its crews. These speak of hearing
+reports, and leave out a region's withdrawals, which come below.
 - A region becomes `in_service` only by two healthy observations with different times, both recent
   at that moment. Two such observations, later than the last trouble and heard in order, one after
   the other, always restore it if the first was recent when it was heard too. If the region
@@ -144,6 +155,19 @@ It's `confirmed` only if every region is.
   the feeds' answers. That report then stops waiting, and no other does. What `reports` prints is
   only tested.
 
+**Withdrawals**
+- Any `out` in the list can be withdrawn, and nothing else. That changes no number and no other
+  report, and neither recording nor withdrawing undoes it. A line is printed only after the call
+  that stores it has succeeded. That the call is durable, and takes turns, is only tested.
+- A round acts on every withdrawal that it reads, and takes in none of those reports.
+- A region that loses a report is held just when a remaining report that was taken in says `out`,
+  and none says `on` at a later time. No other region changes, and none does for a report that was
+  never taken in.
+- Removing a report from what the previous release knew restores nothing by itself, and lets no
+  older good service count than before.
+- The rest of what the region then shows is only tested, against a model that keeps every answer.
+  That includes that none of the feed's trouble is lost.
+
 **A round**
 - The worker has one feed for each region in the file, and no name twice. A round has one answer for
   each, and its notice one entry for each, in the file's order. That each feed is called at its own
@@ -176,10 +200,10 @@ noticed.
 Everything about calls and time: reading the feeds and the settings, retries, `--interval` and
 `--deadline`, hung feeds, stopping, and that a retry carries the same notice and number. These tests
 run the whole worker against fake services, with simulated kills, power cuts, disk faults and lost
-or late calls. They also test that a printed report is never lost or taken in again after a restart,
-that a command which is frozen at any of its file operations holds up no notice or stop, and that
-no crew name is published. Four scripts run the built program over real sockets. No test completes
-an https call.
+or late calls. They also test that a printed report or withdrawal is never lost, that no report is
+taken in again after a restart, that a command which is frozen at any of its file operations holds
+up no notice or stop, and that no crew name is published. Four scripts run the built program over
+real sockets. No test completes an https call.
 
 - test/storm.py takes 500 feeds through an outage, a kill and a recovery.
 - test/many_feeds.py has 5,000 feeds, 2,000 of them hung. Every working feed has to be heard, and
@@ -191,7 +215,7 @@ an https call.
   and the notice has to be on time. With the log's pipe full, rounds have to go on, and a stop has
   to be prompt. No test has a name with over two addresses, or a lookup that hangs.
 - test/crew_reports.py enters 200 reports, 50 at a time, beside a running worker, and kills a first
-  try at each. It also freezes a command as it writes.
+  try at each. It withdraws 100 more in the same way, and freezes a command as it writes.
 
 That a late retry doesn't replace a newer notice is tested against a fake that follows the table
 above, and depends on the real service following it too.
