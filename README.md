@@ -119,14 +119,15 @@ notice's own `status` is `outage` if any region's is, and otherwise `unknown` if
 It's `confirmed` only if every region is.
 
 ## What's proved
-**A region's status,** whether its reports come from its feed or its crews. These speak of hearing
-reports, and leave out a region's withdrawals, which come below.
+**A region's status,** whether its reports come from its feed or its crews. These aren't proved of
+the status that a withdrawal leaves. For that, see Withdrawals below.
 - A region becomes `in_service` only by two healthy observations with different times, both recent
   at that moment. Two such observations, later than the last trouble and heard in order, one after
   the other, always restore it if the first was recent when it was heard too. If the region
   is held, the first has to be the crew report that lifts the hold.
 - New trouble starts the count over, unless both confirmations are dated after it and at most 10
-  seconds ahead of the clock. Only trouble takes a region out of service.
+  seconds ahead of the clock. Only trouble takes a region out of service. It isn't proved that two
+  later confirmations always outweigh older trouble, and REVIEWS.md has a case where they don't.
 - A report that's no later than the last trouble changes nothing, unless a date that the worker has
   kept is too far ahead of the clock (see NOTES.md). But the latest crew report always decides the
   hold, and a feed that repeats a crew's trouble becomes its source.
@@ -148,25 +149,24 @@ reports, and leave out a region's withdrawals, which come below.
 - A report that's accepted has the word, time and name that were given, and its time is between 1970
   and 10 seconds ahead. Which ones are accepted, and the checks of region and name, are only tested.
 - Recording adds a report at the end of the list unless it's there already, and changes no other.
-  The list reads back exactly from its bytes. A line is printed only after the call that stores the
-  report has succeeded, and exit code 2 means that none was made. That the call stores it durably,
-  and takes turns with others, is only tested.
+  The list reads back exactly from its bytes.
+- `report` and `withdraw` print their line only after their update of the reports file has
+  succeeded, and a `report` that exits with 2 hasn't tried one. The update itself is only tested:
+  that it saves what the desk asked for, survives a power cut, and takes turns with others.
 - A round takes in each waiting report for a listed region once, in order of their times and before
   the feeds' answers. That report then stops waiting, and no other does. What `reports` prints is
   only tested.
 
 **Withdrawals**
 - Any `out` in the list can be withdrawn, and nothing else. That changes no number and no other
-  report, and neither recording nor withdrawing undoes it. A line is printed only after the call
-  that stores it has succeeded. That the call is durable, and takes turns, is only tested.
+  report, and neither recording nor withdrawing undoes it.
 - A round acts on every withdrawal that it reads, and takes in none of those reports.
-- A region that loses a report is held just when a remaining report that was taken in says `out`,
-  and none says `on` at a later time. No other region changes, and none does for a report that was
-  never taken in.
-- Removing a report from what the previous release knew restores nothing by itself, and lets no
-  older good service count than before.
-- The rest of what the region then shows is only tested, against a model that keeps every answer.
-  That includes that none of the feed's trouble is lost.
+- The report's region is then held just when a remaining report that was taken in says `out`, and
+  none says `on` at a later time. No other region changes. Withdrawing a report that was never taken
+  in changes no region at all.
+- The rest of what the region then shows is only tested, whichever release took the report in. That
+  includes that none of the feed's trouble is lost, and that old good service clears no outage. The
+  status isn't always what it would have been without the report. REVIEWS.md has the cases.
 
 **A round**
 - The worker has one feed for each region in the file, and no name twice. A round has one answer for
@@ -174,8 +174,8 @@ reports, and leave out a region's withdrawals, which come below.
   URL, and that its reply is read correctly, is only tested.
 - Every call to a feed has the 64 KiB limit on its reply.
 - Each region takes in its own crew reports and answer and no other, by the rules above. One with no
-  answer is unconfirmed, and only crew reports can change its status. No answer clears a hold.
-  `confirmed` and the headline are as described above.
+  answer is unconfirmed, and only crew reports and withdrawals can change its status. No answer
+  clears a hold. `confirmed` and the headline are as described above.
 - What's recent is judged by `--freshness`, and by a time that's read after the feeds are done.
 - Each new notice has a greater number than the last one in the state, whatever the clock does.
 
