@@ -65,3 +65,70 @@ README.md or NOTES.md names each of these gaps but the last. Each was seen, and 
 
 Not tried: https, real power cuts, and the gaps that the owner has already settled as rules, such as
 a clock that's set back or a frozen command.
+
+## 2027-01-06, second review, at 2ba360d
+Two more bugs, both seen in the built program. The code is the same as in the review above, so its
+two bugs are still open. Nothing panicked.
+
+### Bugs
+**3. One mistyped year holds an outage for as long as its feed repeats it, and crews can't end it.**
+- Input: in every round the feed gives the same observation, as one with nothing newer would:
+  `{"power_out": true, "observed_at": "2072-01-06T15:00:00Z"}`. A crew reports `on` after the first
+  round, and again 1 hour and 15, 25 and 40 seconds later, each dated when it's entered. This ran in
+  real time, with `--interval 4s --deadline 1s`.
+- Right: an unconfirmed `in_service` after the third `on`. SPEC.md says that the same observation
+  fetched twice counts once. NOTES.md says that fetching the same trouble again doesn't start the
+  count over, and that one mistyped year "holds an outage for an hour and not for ever". A region
+  whose feed gave that answer once and then died was restored by those same reports.
+- Seen: still an `outage` after all four, with an `as_of` an hour ahead of each notice.
+- It needs no crews. Another feed gave that answer first and then once in each 100 calls, as a stale
+  cache might, and fresh good service otherwise. Its region was still an `outage` after the hour.
+  Without the repeats it was restored.
+
+**4. An https service whose handshake takes 12 seconds is never reached, despite a longer deadline.**
+- Input: `--deadline 30s --interval 60s`, and an https feed that waits 12 seconds before it serves
+  each new connection, as an overloaded server might. It then reports a recent outage.
+- Right: a confirmed `outage`. README.md gives the feeds until `--deadline` to answer, and NOTES.md
+  says that a call "is left open until the deadline, so that a slow service still gets through".
+  curl gets the answer. So does the worker if the wait is 9 seconds, if it comes after the
+  handshake, or if the feed is plain http.
+- Seen: `unknown` in each round, and a timeout in the log. With a publisher that waits in the same
+  way, no notice is published at all. The default deadline of 10 seconds is too short to meet this.
+
+**Bug 1 is wider than it says above.** It needs no feed that lags behind the crews. `on 100`,
+`on 105`, `on 40` and `out 50`, in separate rounds, give the same wrong `outage` when all four are
+crew reports, or when all four come from the feed.
+
+### For the owner to decide
+Each was seen, and could hurt a user.
+
+- **A connection that's silently dropped between rounds costs a healthy feed its next round.** The
+  worker waits on it until the deadline, though a new one would be answered at once. With the
+  default options, and a feed that ignores connections after 20 idle seconds as a firewall might,
+  every second round missed the feed.
+- **If `reports` is a link to a file outside the folder, `withdraw` prints its line, but the outage
+  stays published.** `withdraw` and `reports` follow the link. `report` exits with 1, and the worker
+  only logs that it can't read the reports.
+- **Putting back an older copy of the reports file undoes a withdrawal that a round has saved.** The
+  mistaken `out` holds its region again. NOTES.md speaks only of a file that's lost.
+- **The worker is as slow to start as `report` is.** Its first call comes after 3 s with 5,000
+  regions, and 19 s with 12,000. SIGTERM in that time ends it at once, but not with exit code 0.
+
+### Tried, with nothing else found
+- https feeds and an https publisher: an untrusted certificate, also with the log's pipe full,
+  handshakes that are closed or reset, a gateway of 300 feeds that stalls and recovers, and Ctrl-C.
+- Up to 12,000 hung handshakes beside a working feed. 1,000 working https feeds beside 2,000 hung
+  ones on the same host, with only the open files that the worker asks for.
+- The TLS helper process killed, which cost no round, and frozen, which held up no notice to an
+  http publisher.
+- 2,160 random histories of 18 rounds in the built worker, each beside a twin region without the
+  mistaken reports. They had several withdrawals, ties, mistyped years and otherwise rising feed
+  dates, and a kill and a new `--freshness` for each round. Once those reports were withdrawn, the
+  twins' whole entries always matched, `as_of` and `source` included.
+- Replies that are chunked, start with a byte order mark or a 103, end by closing, or come twice.
+  A publisher's reply that's cut short. Leap seconds, and very small and very large options.
+- Saves that fail and then recover while a report waits, and an older `state` file put back.
+- An hour of rounds, with no growth in open files and almost none in memory.
+
+Not tried: host names that need DNS, and real power cuts. README.md's "What's proved" wasn't checked
+again, as the issue asked.
