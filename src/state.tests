@@ -174,14 +174,35 @@ test "as_of and source take account of crews, and confirmed speaks of the feed a
   }
 }
 
-// ## Withdrawals
-
 // The region's entry in brief, in a round that its feed misses.
 fn State.last_known(edit self, seconds: Int) -> Text {
   entry = @close_round([missed("a")], at(seconds), 5m).regions[0]
   (some(as_of), some(source)) = (entry.as_of, entry.source) else return entry.status.name
   "{entry.status.name} at {(as_of - at(0)).seconds()} by {source.name}"
 }
+
+test "older good service doesn't let old trouble take a region out of service" {
+  (confirmer, latecomer) = each((Source.feed, Source.feed), (:crew, :feed), (:crew, :crew))
+  (trouble_at, expected) =
+    each((50, "in_service at 105 by {confirmer.name}"), (100, "outage at 100 by {latecomer.name}"))
+  rounds = [
+    (confirmer, on("a", 100)),
+    (confirmer, on("a", 105)),
+    (latecomer, on("a", 40)),
+    (latecomer, out("a", trouble_at)),
+  ]
+  var state = State.new()
+  for (source, answer) in rounds {
+    _ = match source {
+      :feed => state.round(150, [answer])
+      :crew => state.round_with(150, [crew(answer)], [missed("a")])
+    }
+  }
+
+  expect state.last_known(150) == expected
+}
+
+// ## Withdrawals
 
 test "a withdrawal gives a region with a dead feed its last known status back" {
   cases: [(List<Answer>, Str)] = [
