@@ -140,6 +140,19 @@ pub fn Evidence.after(
   // Only trouble takes a region out of service, however old its confirmations grow.
   claim if @status() == :in_service and not seen.power_out { result.status() == :in_service }
 
+  // Until the clock is set back, nothing weakens a region's two confirmations but a hold, or
+  // trouble that's as late as one of them. So older reports, however many, leave it in service.
+  claim if @cleared_at is some(first)
+      and @last_healthy is some(second)
+      and first < second <= now + 10s
+      and not result.is_held()
+      and not (seen.power_out and seen.observed_at >= first) {
+    result.cleared_at is some(new_first)
+      and result.last_healthy is some(new_second)
+      and first <= new_first < new_second
+      and second <= new_second <= now + 10s
+  }
+
   // Only a crew places or lifts a hold. Its latest report decides, and at equal times `out` wins.
   claim result.last_from_crew == match @last_from_crew {
     _ if source == :feed => @last_from_crew
