@@ -39,7 +39,8 @@ The ticket for withdrawals is silent on these. Each says what happens until the 
 - Trouble is new if its date is later than the last trouble's. Fetching the same or older trouble
   again doesn't start the count over.
 - New trouble is an outage however stale it is, unless the region is in service and both of its
-  latest confirmations are later. Good service from the same moment as trouble doesn't count.
+  latest confirmations are later. Those are the latest by date, so older good service never weakens
+  them. Good service from the same moment as trouble doesn't count.
 - Good service that's dated over 10 seconds ahead doesn't count. Trouble always counts, at its own
   date. But if it's still over an hour ahead when a recent observation is heard, it's moved to an
   hour ahead of then. So one mistyped year holds an outage for an hour and not for ever. A crew's

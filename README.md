@@ -126,8 +126,9 @@ the status that a withdrawal leaves. For that, see Withdrawals below.
   the other, always restore it if the first was recent when it was heard too. If the region
   is held, the first has to be the crew report that lifts the hold.
 - New trouble starts the count over, unless both confirmations are dated after it and at most 10
-  seconds ahead of the clock. Only trouble takes a region out of service. It isn't proved that two
-  later confirmations always outweigh older trouble, and REVIEWS.md has a case where they don't.
+  seconds ahead of the clock. Only trouble takes a region out of service. Unless the clock has been
+  set back, older good service never weakens its two confirmations, and they outweigh all older
+  trouble but a crew's that holds the region.
 - A report that's no later than the last trouble changes nothing, unless a date that the worker has
   kept is too far ahead of the clock (see NOTES.md). But the latest crew report always decides the
   hold, and a feed that repeats a crew's trouble becomes its source.

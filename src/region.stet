@@ -32,7 +32,7 @@ pub type Evidence {
   pub readonly last_trouble: Moment? = none,
   // The healthy observation that the next one may pair up with.
   pub readonly last_healthy: Moment? = none,
-  // The earlier of the two healthy observations that last showed the region to be in service.
+  // The earlier of the latest two healthy observations that showed the region to be in service.
   pub readonly cleared_at: Moment? = none,
   // Who made the observations behind `last_trouble` and `last_healthy`.
   pub readonly trouble_source: Source = :feed,
@@ -311,12 +311,12 @@ fn Evidence.after_healthy(
   recent = if @last_healthy is some(kept) and is_recent(kept, now, freshness) { kept } else { none }
   healthy_source = if becomes_source(source, at, recent) { source } else { @healthy_source }
   if recent is some(other) and other != at {
-    return Evidence {
-      ..self,
-      last_healthy: max(other, at),
-      cleared_at: min(other, at),
-      healthy_source,
-    }
+    (earlier, later) = (min(other, at), max(other, at))
+
+    // The latest two are kept. One that's after both of these is from before the clock was set
+    // back.
+    cleared_at = if @cleared_at is some(kept) and earlier < kept < later { kept } else { earlier }
+    return Evidence { ..self, last_healthy: later, cleared_at, healthy_source }
   }
 
   Evidence { ..self, last_healthy: at, healthy_source }
