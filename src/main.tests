@@ -2,6 +2,7 @@
 import json
 import sim
 import tasks
+import time
 import unix
 import server/scenarios {
   FakeResponse, HostProcess, PeerRequest, PeerResponse, Peers, checkpoint, peer_address,
@@ -523,6 +524,26 @@ test "a healthy feed doesn't clear a hold, even after a power cut" {
     for _ in 0..3 { expect after_next_round() == "north outage, south outage?" }
 
     tell_desk("south", "on")
+    expect after_next_round() == "north outage, south in_service"
+  })
+}
+
+test "crews restore a region whose feed repeats a mistyped year, and a restart doesn't undo that" {
+  observed_at = time.parse("2072-01-06T15:00:00Z") else panic("this is RFC 3339")
+  with_services(() => {
+    Peers.set_reading("north", :stuck(Observation { power_out: true, observed_at }))
+    worker = start_worker()
+    tell_desk("north", "on")
+    wait(61m)
+    for expected in ["outage?", "in_service?", "in_service?"] {
+      tell_desk("north", "on")
+      expect after_next_round() == "north {expected}, south in_service"
+    }
+
+    worker.signal(:kill)
+    _ = start_worker()
+    expect shown() == "north in_service?, south in_service"
+    Peers.set_reading("north", :out)
     expect after_next_round() == "north outage, south in_service"
   })
 }
