@@ -94,6 +94,31 @@ test "trouble with a mistyped year holds an outage for an hour from the next rec
   expect status_after([mistyped, next, healthy(3631), healthy(3660)]) == :in_service
 }
 
+// A round's report, which is `lag` seconds old. The round comes `minutes` after the latest so far,
+// or before it if the clock has been set back.
+type Round {
+  power_out: Bool,
+  source: Source,
+  lag: Int where 0 <= it <= 400,
+  minutes: Int where -5 <= it <= 70,
+}
+
+// Only the last date that was moved is recognized, so the clock never goes back far enough to move
+// another.
+test "once trouble has been moved, fetching it again changes nothing" (rounds: List<Round>) {
+  mistyped = trouble(each(2_000_000_000, 400 * 24 * 3600), heard: 0)
+  var reports: List<Report> = [mistyped, each(healthy(30), trouble(30), crew(healthy(30)))]
+  var clock = 30
+  for round in rounds {
+    clock += max(round.minutes, 0) * 60
+    now = clock + min(round.minutes, 0) * 60
+    seen = Observation { power_out: round.power_out, observed_at: at(now - round.lag) }
+    reports.push(Report { seen, heard: at(now), source: round.source })
+    again = Report { ..mistyped, heard: at(now) }
+    expect evidence_after(reports + [again]) == evidence_after(reports)
+  }
+}
+
 test "an observation from before the clock was set back doesn't block restoration" {
   expect status_after([trouble(0), healthy(9000), healthy(30), healthy(60)]) == :in_service
 }
