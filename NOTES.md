@@ -32,6 +32,7 @@ The ticket for withdrawals is silent on these. Each says what happens until the 
     at once.
 12. Withdrawing a report never lifts a hold that the remaining reports call for, and changes no
     other region.
+13. A mistyped date never hides real trouble that follows it.
 
 ## Other rules
 **Observations**
@@ -45,6 +46,7 @@ The ticket for withdrawals is silent on these. Each says what happens until the 
   date. But if it's still over an hour ahead when a recent observation is heard, it's moved to an
   hour ahead of then. So one mistyped year holds an outage for an hour and not for ever. A crew's
   recent report does this as a feed's does, so crews can restore a region whose feed then died.
+  README.md says what happens if the feed repeats that date.
 - Once the clock has been set back, confirmations that are now over 10 seconds ahead outweigh no
   trouble, new or old. Any report of trouble is then an outage, and starts the count over.
 - Observations are judged to be recent when the round closes. A status that was reached then doesn't

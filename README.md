@@ -86,6 +86,12 @@ it's unzipped.
 {"power_out": true, "observed_at": "2027-01-15T08:00:10Z"}
 ```
 
+Trouble that's dated over an hour ahead, as with a mistyped year, is moved to an hour after the next
+recent observation is heard. Fetching it again then changes nothing while it's still over an hour
+ahead, even after a restart. Only the last date to be moved is recognized for each region, so a feed
+that keeps giving new wrong dates, or takes turns between two, holds its outage until it stops. A
+date that an older release moved counts once more.
+
 **The publishing service** takes a PUT at PUBLISHER_URL, with the token as a bearer token:
 
 ```json
@@ -132,9 +138,12 @@ the status that a withdrawal leaves. For that, see Withdrawals below.
 - A report that's no later than the last trouble changes nothing, unless a date that the worker has
   kept is too far ahead of the clock (see NOTES.md). But the latest crew report always decides the
   hold, and a feed that repeats a crew's trouble becomes its source.
+- The date of the last trouble to be moved is remembered until other trouble is moved. A feed that
+  repeats it changes nothing while it's over an hour ahead. No other date is ignored in that way.
 - After any reports in any order, a region that's `in_service` has two healthy observations that are
   later than all the trouble it ever reported. There's one exception: trouble that's still over an
-  hour ahead when a later, recent report is heard counts as an hour ahead of then.
+  hour ahead when a later, recent report is heard counts as an hour ahead of then, and so do its
+  feed's repeats of that date while it's over an hour ahead.
 - A region that has reported trouble never goes back to `unknown`.
 - An outage's `as_of` is the time of its latest trouble, if that's since 1970 and no trouble was
   ever over an hour ahead of the clock. It's always between 1970 and an hour ahead.

@@ -72,15 +72,16 @@ pub fn Journal.keep_only(edit self, remaining: [Report]) {
 // Drops each answer that the others make up for, both after `before` and with no crew report to
 // outweigh them. So a journal grows with the reports, and not with the rounds.
 fn needed_answers(take answers: List<Heard>, before: Evidence) -> List<Heard> {
-  with_reports = replay(before, answers)
-  alone = replay(Evidence.new(), answers)
+  // A mistyped date hides the answers after it, unless it has been moved already.
+  var starts: List<Evidence> = [before, Evidence.new()]
+  starts.push_unique(replay(before, answers).with_only_move())
+
+  outcomes = starts.map(start => (start, replay(start, answers)))
   for index in reverse 0..answers.size {
     if may_reach_back(answers, index) { continue }
 
     others = answers[..index] + answers[index + 1..]
-    if replay(before, others) == with_reports and replay(Evidence.new(), others) == alone {
-      answers = others
-    }
+    if outcomes.all(((start, end)) => replay(start, others) == end) { answers = others }
   }
 
   answers

@@ -3,9 +3,11 @@ import random
 fn at(seconds: Int) -> Moment { Moment.from_seconds(1_800_000_000 + seconds) }
 
 // How a story's feed and clock behave. An orderly feed may lag, repeat itself or be silent for
-// long, but its dates never go back. In a wild story they do, or are hours ahead, and so is the
-// clock.
-type Manner = orderly | wild
+// long, but its dates never go back. A mistyping one is orderly, but often gives one `out` with a
+// wrong year. In a wild story the dates go back, or are hours ahead, and so is the clock.
+type Manner = orderly | mistyping | wild
+
+const mistyped = Observation { power_out: true, observed_at: at(2_000_000_000) }
 
 // Times are multiples of 10 seconds, so that many are equal.
 fn story(edit rng: random.Rng, manner: Manner, size: Int, crew_percent: Int) -> List<Heard> {
@@ -14,6 +16,7 @@ fn story(edit rng: random.Rng, manner: Manner, size: Int, crew_percent: Int) -> 
   for index in 0..size {
     now += if rng.below(8) == 0 { 400 } else { 30 }
     if manner == :wild and rng.below(40) == 0 { now -= 7200 }
+    if manner == :mistyping and rng.below(12) == 0 { now += 3000 }
 
     lag = if rng.below(4) == 0 { rng.below(50) } else { rng.below(6) }
     date = at(now + 10 - lag * 10)
@@ -28,7 +31,8 @@ fn story(edit rng: random.Rng, manner: Manner, size: Int, crew_percent: Int) -> 
       from_feed = Observation { power_out: rng.below(4) == 0, observed_at: date + lead }
     }
 
-    history.push(Heard { seen: from_feed, by: none, at: at(now), freshness: 5m })
+    seen = if manner == :mistyping and rng.below(4) == 0 { mistyped } else { from_feed }
+    history.push(Heard { seen, by: none, at: at(now), freshness: 5m })
   }
 
   history
@@ -67,8 +71,9 @@ fn slow_evidence(history: [Heard]) -> Evidence {
 }
 
 test "after a withdrawal, a region is just as if the report had never been heard" {
+  manner = each(Manner.orderly, Manner.mistyping)
   for seed in 0..2000 {
-    play(seed, :orderly, (found, expected) => {
+    play(seed, manner, (found, expected) => {
       expect_same_trouble(found, expected)
       expect found.last_healthy == expected.last_healthy and found.cleared_at == expected.cleared_at
       if found.last_healthy is not none { expect found.healthy_source == expected.healthy_source }

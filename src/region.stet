@@ -27,6 +27,11 @@ pub fn is_recent(observed_at: Moment, now: Moment, freshness: Duration) -> Bool 
   -max_clock_skew <= now - observed_at <= freshness
 }
 
+// Trouble that was dated `from`, which was too far ahead, and now counts as dated `to`.
+pub data Move { from: Moment, to: Moment }
+
+pub Move is Bytes
+
 // All that has to be remembered of a region's observations. Each Moment is a time of observation.
 pub type Evidence {
   pub readonly last_trouble: Moment? = none,
@@ -42,6 +47,8 @@ pub type Evidence {
   // The feed may have had trouble as late as this, which a withdrawn report overwrote. That can
   // only be so if the report was taken in by a release that kept no journal.
   pub readonly possible_trouble: Moment? = none,
+  // The last trouble to be moved, which its feed may go on giving.
+  pub readonly last_move: Move? = none,
 }
   claim if @last_healthy is some(healthy) and @last_trouble is some(trouble) { healthy > trouble }
   claim if @cleared_at is some(cleared) and @last_trouble is some(trouble) { cleared > trouble }
@@ -72,6 +79,17 @@ pub spec fn Evidence.accounts_for(self, seen: Observation) -> Bool {
     and seen.observed_at <= last.observed_at
     and if seen.power_out and seen.observed_at == last.observed_at { last.power_out }
 }
+
+// Whether a feed is giving the trouble that was moved once more, while it's still too far ahead.
+fn Evidence.has_moved(self, seen: Observation, source: Source, now: Moment) -> Bool {
+  source == :feed
+    and seen.power_out
+    and @last_move?.from == seen.observed_at
+    and seen.observed_at - now > max_trouble_lead
+}
+
+// Returns an Evidence that has heard nothing, but would recognize the same moved trouble.
+pub fn Evidence.with_only_move(self) -> Evidence { Evidence { last_move: @last_move } }
 
 // Returns the evidence once `seen` has been heard from `source` at the time `now`.
 pub fn Evidence.after(
@@ -106,6 +124,7 @@ pub fn Evidence.after(
 
   // New trouble starts the count over, unless two later observations have already cleared it.
   claim if seen.power_out
+      and not @has_moved(seen, source, now)
       and (@last_trouble is none or @last_trouble is some(trouble) and seen.observed_at > trouble) {
     result.last_trouble == seen.observed_at
       and (result.status() == :outage and result.last_healthy is none
@@ -118,7 +137,7 @@ pub fn Evidence.after(
   }
 
   // Trouble is only ever outweighed by two confirmations from between its own date and now.
-  claim if seen.power_out and result.status() != :outage {
+  claim if seen.power_out and not @has_moved(seen, source, now) and result.status() != :outage {
     @status() == :in_service and every kept in [@cleared_at, @last_healthy] {
       if kept is some(at) { seen.observed_at < at and at - now <= 10s }
     }
@@ -135,6 +154,25 @@ pub fn Evidence.after(
       and [@cleared_at, @last_healthy].all(kept => (kept else now) - now <= 10s) {
     is_same_trouble = source == :feed and seen.power_out and seen.observed_at == trouble
     result == if is_same_trouble { Evidence { ..self, trouble_source: :feed } } else { self }
+  }
+
+  // Trouble that's moved is remembered by the date that it came with, until other trouble is moved.
+  claim result.last_move?.from
+    == if is_recent(seen.observed_at, now, freshness)
+        and @last_trouble is some(trouble)
+        and trouble - now > 1h
+        and trouble != @last_move?.to {
+          @last_trouble
+        } else {
+          @last_move?.from
+        }
+
+  // Fetching it again changes nothing while it's over an hour ahead.
+  claim if source == :feed
+      and seen.power_out
+      and @last_move?.from == seen.observed_at
+      and seen.observed_at - now > 1h {
+    result == self
   }
 
   // Only trouble takes a region out of service, however old its confirmations grow.
@@ -163,6 +201,8 @@ pub fn Evidence.after(
 
   // A feed never clears a hold, and the report that lifts one doesn't restore service by itself.
   claim if @is_held() { result.status() == :outage }
+
+  if @has_moved(seen, source, now) { return self }
 
   // A date that's far ahead may be right, and our clock slow. A recent report shows that it isn't.
   known = if is_recent(seen.observed_at, now, freshness) {
@@ -228,7 +268,17 @@ fn Evidence.with_trouble_by(self, latest: Moment) -> Evidence {
     ..self,
     last_trouble: @last_trouble.map(at => min(at, latest)),
     possible_trouble: @possible_trouble.map(at => min(at, latest)),
+    last_move: @last_move_by(latest),
   }
+}
+
+fn Evidence.last_move_by(self, latest: Moment) -> Move? {
+  trouble = @last_trouble else return @last_move
+  if trouble <= latest { return @last_move }
+
+  // The same trouble is moved again if the clock is set back.
+  from = if @last_move is some(last) and last.to == trouble { last.from } else { trouble }
+  Move { from, to: latest }
 }
 
 fn Evidence.is_after_trouble(self, at: Moment) -> Bool {

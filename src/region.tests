@@ -119,6 +119,13 @@ test "once trouble has been moved, fetching it again changes nothing" (rounds: L
   }
 }
 
+test "trouble that has been moved hides no other, and counts again once it's an hour away" {
+  restored = [trouble(9000, heard: 0), healthy(30), healthy(3660), healthy(3690)]
+  expect status_after(restored + [trouble(9000, heard: 5399)]) == :in_service
+  expect status_after(restored + [trouble(9000, heard: 5400)]) == :outage
+  expect status_after(restored + [trouble(each(3700, 8999, 9001), heard: 3720)]) == :outage
+}
+
 test "an observation from before the clock was set back doesn't block restoration" {
   expect status_after([trouble(0), healthy(9000), healthy(30), healthy(60)]) == :in_service
 }

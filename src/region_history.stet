@@ -21,14 +21,32 @@ spec fn shows_service(reports: [Report], at: Moment, freshness: Duration) -> Boo
 }
 
 // Trouble counts at its own date. Only a later report whose date agrees with our clock can show
-// that date to be wrong, and then it counts as an hour after that report was heard.
+// that date to be wrong, and then it counts as an hour after that report was heard. So does a
+// feed's repeat of that same date, while it's still over an hour ahead.
 spec fn is_after_all_trouble(reports: [Report], at: Moment, freshness: Duration) -> Bool {
   every i, report in reports {
     if report.seen.power_out {
-      at > report.seen.observed_at or any j in i + 1..reports.size {
-        was_recent(reports[j], freshness) and at > reports[j].heard + 1h
+      at > report.seen.observed_at or any j in 0..reports.size {
+        can_move(reports, j, i, freshness) and at > reports[j].heard + 1h
       }
     }
+  }
+}
+
+// Whether the report at `j` can show that the trouble at `i` has a wrong date.
+spec fn can_move(reports: [Report], j: Int, i: Int, freshness: Duration) -> Bool {
+  0 <= i < reports.size
+    and 0 <= j < reports.size
+    and was_recent(reports[j], freshness)
+    and (j > i
+      or reports[i].source == :feed
+        and reports[i].seen.observed_at > reports[i].heard + 1h
+        and has_trouble_before(reports, j, reports[i].seen.observed_at))
+}
+
+spec fn has_trouble_before(reports: [Report], end: Int, at: Moment) -> Bool {
+  any i, report in reports {
+    i < end and report.seen.power_out and report.seen.observed_at == at
   }
 }
 
@@ -166,10 +184,24 @@ pub fn replay(reports: [Report], freshness: Duration) -> Evidence {
     invariant every i in 0..index {
       if reports[i].seen.power_out {
         evidence.last_trouble is some(last)
-          and (last >= reports[i].seen.observed_at or any j in i + 1..index {
-            was_recent(reports[j], freshness) and last >= reports[j].heard + 1h
+          and (last >= reports[i].seen.observed_at or any j in 0..index {
+            can_move(reports, j, i, freshness) and last >= reports[j].heard + 1h
           })
       }
+    }
+
+    invariant if evidence.last_trouble is some(last) {
+      has_trouble_before(reports, index, last) or evidence.last_move?.to == last
+    }
+
+    invariant if evidence.last_move is some(move) {
+      not is_trouble_believable(reports)
+        and evidence.last_trouble is some(last)
+        and any j in 0..index {
+          was_recent(reports[j], freshness)
+            and has_trouble_before(reports, j, move.from)
+            and last >= reports[j].heard + 1h
+        }
     }
 
     invariant if evidence.last_trouble is some(last) and is_trouble_believable(reports) {
