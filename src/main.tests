@@ -680,6 +680,32 @@ test "the round after a withdrawal is back to what the feed shows, even if that 
   })
 }
 
+test "a withdrawal doesn't let good service that has gone stale clear the feed's outage" {
+  is_restarted = each(false, true)
+  with_services(() => {
+    worker = start_worker()
+    outage = Peers.shown?.regions.first()?.as_of
+    tell_desk("north", "out")
+    Peers.set_reading("north", :on)
+    wait(60s)
+    set_peer("north", :down)
+    wait(6m)
+
+    withdraw(1)
+    if is_restarted {
+      worker.signal(:kill)
+      _ = start_worker()
+    }
+
+    expect after_next_round() == "north outage?, south in_service"
+    expect Peers.shown?.regions.first()?.as_of == outage
+
+    set_peer("north", :ok)
+    expect after_next_round() == "north outage?, south in_service"
+    expect after_next_round() == "north in_service, south in_service"
+  })
+}
+
 test "a report that's withdrawn while it waits affects no notice, even if it's entered again" {
   is_taken_but_unsaved = each(false, true)
   with_services(() => {
