@@ -67,6 +67,15 @@ pub fn Evidence.status(self) -> Status {
   if @last_trouble is none { :unknown } else { :outage }
 }
 
+// Whether the region is in service by two separate observations that are both still recent.
+pub spec fn Evidence.is_freshly_confirmed(self, now: Moment, freshness: Duration) -> Bool {
+  @cleared_at is some(first)
+    and @last_healthy is some(second)
+    and now.micros() - freshness.micros() <= first.micros()
+    and first < second
+    and second.micros() <= now.micros() + 10_000_000
+}
+
 pub fn Evidence.is_held(self) -> Bool { @last_from_crew is some(last) and last.power_out }
 
 pub fn Evidence.is_held_by(self, seen: Observation) -> Bool {

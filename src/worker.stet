@@ -51,6 +51,16 @@ fn Worker.run_round(self, folder: StateFolder, edit state: State) {
     last State.close_round returned decided and decided == sent
   }
 
+  // Whatever a round does, it puts no region in service on stale good service.
+  claim before StateFolder.save(_, saved) {
+    last State.close_round returned decided and every name: Text {
+      if saved.evidence(name).status() == :in_service {
+        (old state).evidence(name).status() == :in_service
+          or saved.evidence(name).is_freshly_confirmed(decided.issued_at, @freshness)
+      }
+    }
+  }
+
   // A round has one answer for each listed region, in the list's order.
   claim before State.close_round(_, answers, _, _) {
     answers.size == @feeds.all.size
