@@ -1,19 +1,16 @@
 # Notes
 
 ## Open questions
-The ticket for withdrawals is silent on these. Each says what happens until the owner decides.
+The owner has left this as a stated limit. It says what happens today.
 
-- **Can a withdrawal put a region straight back in service?** Yes. The region goes on as if the
-  report had never been entered, so good service from before or during that hold counts, if it was
-  recent when it was heard. A region whose feed has since died gets its last known status back,
-  unconfirmed, however old that is. Otherwise the desk would still have to invent an `on`.
 - **What should a region show when a report that the previous release took in is withdrawn?** That
   release kept only the latest trouble, so the report may have overwritten a feed's. The region is
   `unknown`, or an `outage` if other trouble is known, until it has two confirmations. Those still
   have to be later than the withdrawn report, since rules 1 and 2 outrank the ticket.
 
 ## Rules that must always hold
-1. An old report of good service never clears an outage, even after a restart.
+1. An old report of good service never clears an outage or puts a region in service, even after a
+   restart or through a withdrawal.
 2. Service is restored only by two separate healthy observations, both recent and both later than
    the last report of trouble, from crew or feed. Those of the same moment count once, whoever made
    them, and new trouble starts the count over. A withdrawn report isn't trouble.
@@ -78,6 +75,13 @@ The ticket for withdrawals is silent on these. Each says what happens until the 
 **Withdrawals**
 - The next round acts on a withdrawal even if the worker doesn't list the region. An earlier `out`
   that takes over the hold is listed as `(holding)` once that round has been saved.
+- A region counts as having been in service only if that was its status as a round closed. For the
+  time before this release, that's worked out from the answers and reports that were kept.
+- An `unknown` that a withdrawal leaves stays so if the feed repeats trouble that's over, or gives
+  older trouble. Later trouble is an outage, even if it's older than the stale confirmations.
+- If only one of the two confirmations has gone stale, the other still counts towards restoration.
+- An outage that a remaining report's hold began stays an outage, even if its `as_of` is that of
+  later trouble which was over before the hold.
 - Only a few of a feed's answers are kept from during a hold. If their dates went back and forth, or
   most were nearly stale, a withdrawal may pair up other confirmations than all of them would have.
   Those are still two that were recent when heard, and later than all trouble.

@@ -73,8 +73,13 @@ times, and then the feeds' answers. If it can't read them, it logs that and publ
 - Otherwise a report is an observation like a feed's. So two crew reports can restore a region, and
   so can one with the feed's.
 - From the next round to close, a region goes on as if a withdrawn report had never been entered.
-  For that, the state keeps a few of the feed's answers from between each report and the next.
-  NOTES.md has the limits, such as for a report that the previous release took in.
+  But that puts it in service only if two separate healthy observations, later than all remaining
+  trouble, are still recent as that round closes. So with a live, healthy feed it goes straight
+  back. Otherwise it's an `outage` as of its latest remaining trouble, or `unknown` if it has none
+  or has been in service since that trouble was first heard. Two confirmations then restore it as
+  usual. A region that's already in service stays so.
+- For that, the state keeps a few of the feed's answers from between each report and the next.
+  NOTES.md has the limits, such as for a report that a release without `withdraw` took in.
 
 ## The services
 **A feed** answers a GET with a 2xx and this body. The time is RFC 3339, and says when the power was
@@ -174,9 +179,12 @@ the status that a withdrawal leaves. For that, see Withdrawals below.
 - The report's region is then held just when a remaining report that was taken in says `out`, and
   none says `on` at a later time. No other region changes. Withdrawing a report that was never taken
   in changes no region at all.
+- A withdrawal takes no region out of service unless the remaining reports hold it. No round, with
+  or without one, puts a region in service unless it has kept two confirmations with different
+  times, both recent as it closes and later than the last trouble that it has kept.
 - The rest of what the region then shows is only tested, whichever release took the report in. That
-  includes that none of the feed's trouble is lost, and that old good service clears no outage. The
-  status isn't always what it would have been without the report. REVIEWS.md has the cases.
+  includes that none of the feed's trouble is lost, that it's in service only if it would be without
+  the report, and whether it's otherwise an `outage` or `unknown`.
 
 **A round**
 - The worker has one feed for each region in the file, and no name twice. A round has one answer for

@@ -2,7 +2,7 @@
 // no good service during a hold, so a report is taken back by hearing all the rest again.
 import bytes { Bytes }
 import ./crew { Report }
-import ./region { Evidence, Observation }
+import ./region { Evidence, Observation, Status }
 
 // An observation, with the time and the limit that its round judged it by. Judging it by later ones
 // could make a stale observation count, or a confirmation expire.
@@ -23,22 +23,73 @@ fn Heard.was_recent(self) -> Bool { region.is_recent(@seen.observed_at, @at, @fr
 
 fn Heard.was_confirmation(self) -> Bool { not @seen.power_out and @was_recent() }
 
+// Something that happened to a region. Hearing the rest again can't show what notices said of it.
+pub type Step =
+  | heard(Heard)
+  // The last notice had it in service.
+  | in_service
+  // A withdrawal found its confirmations stale.
+  | lapse(at: Moment, freshness: Duration)
+
+pub Step is Bytes
+
+fn Step.added_to(self, evidence: Evidence) -> Evidence {
+  match self {
+    :heard(heard) => heard.added_to(evidence)
+    :in_service => evidence.with_trouble_over()
+    :lapse(at, freshness) => evidence.without_stale_service(at, freshness)
+  }
+}
+
+fn Step.crew_report(self) -> (Observation, Text)? {
+  :heard(heard) = self else return none
+  (heard.seen, try heard.by)
+}
+
 pub type Journal {
   // This may include crew reports, from a release that kept no journal.
   start: Evidence,
-  // What was heard up to the last crew report, and the evidence that this leaves.
-  past: List<Heard> = [],
+  // What happened up to the last crew report or lapse, and the evidence that this leaves.
+  past: List<Step> = [],
   after_past: Evidence,
   // The feed's answers since then. Only the few that matter are kept.
+  answers: List<Heard> = [],
+  // Whether the last notice had the region in service, with no crew report since.
+  is_in_service: Bool,
+}
+  claim every answer in @answers { answer.by is none }
+
+pub Journal is Bytes {
+  version = 2
+
+  // What the notices said wasn't kept, so it's worked out from what each round heard.
+  fn upgrade(take old: JournalV1) -> Journal {
+    _ = old.after_past  // Adding the rest again gives this.
+    var journal = Journal.new(old.start)
+    for round in (old.past + old.answers).chunks_by(heard => heard.at) {
+      for heard in round { journal.add(heard) }
+      journal.close_round(journal.evidence().status())
+    }
+
+    journal
+  }
+}
+
+type JournalV1 {
+  start: Evidence,
+  past: List<Heard> = [],
+  after_past: Evidence,
   answers: List<Heard> = [],
 }
   claim every answer in @answers { answer.by is none }
 
-pub Journal is Bytes
+pub JournalV1 is Bytes
 
-pub fn Journal.new(start: Evidence) -> Journal { Journal { start, after_past: start } }
+pub fn Journal.new(start: Evidence) -> Journal {
+  Journal { start, after_past: start, is_in_service: start.status() == :in_service }
+}
 
-pub fn Journal.evidence(self) -> Evidence { replay(@after_past, @answers) }
+pub fn Journal.evidence(self) -> Evidence { after_answers(@after_past, @answers) }
 
 pub fn Journal.add(edit self, heard: Heard) {
   if heard.by is none {
@@ -46,9 +97,25 @@ pub fn Journal.add(edit self, heard: Heard) {
     return
   }
 
-  @after_past = heard.added_to(@evidence())
-  @past.extend(@answers)
-  @past.push(heard)
+  if @is_in_service { @record(:in_service) }
+  @is_in_service = false
+  @record(:heard(heard))
+}
+
+// `shown` is the region's status in the round's notice.
+pub fn Journal.close_round(edit self, shown: Status) { @is_in_service = shown == :in_service }
+
+pub fn Journal.drop_stale_service(edit self, now: Moment, freshness: Duration) {
+  claim @evidence() == (old self).evidence().without_stale_service(now, freshness)
+
+  lapse = Step.lapse(now, freshness)
+  if lapse.added_to(@evidence()) != @evidence() { @record(lapse) }
+}
+
+fn Journal.record(edit self, step: Step) {
+  @after_past = step.added_to(@evidence())
+  @past.extend(@answers.map(answer => Step.heard(answer)))
+  @past.push(step)
   @answers.clear()
 }
 
@@ -61,9 +128,9 @@ pub fn Journal.keep_only(edit self, remaining: [Report]) {
   }
 
   kept = Set.of(remaining.map(report => (report.seen, report.by)))
-  @past.retain(heard => heard.by is none or heard.by is some(by) and kept.has((heard.seen, by)))
+  @past.retain(step => step.crew_report().map(report => kept.has(report)) else true)
 
-  journaled = Set.of(@past.filter_map(heard => heard.by.map(by => (heard.seen, by))))
+  journaled = Set.of(@past.filter_map(step => step.crew_report()))
   older = remaining.filter(report => not journaled.has((report.seen, report.by)))
   @start = @start.with_only(older.map(report => report.seen))
   @after_past = replay(@start, @past)
@@ -74,14 +141,14 @@ pub fn Journal.keep_only(edit self, remaining: [Report]) {
 fn needed_answers(take answers: List<Heard>, before: Evidence) -> List<Heard> {
   // A mistyped date hides the answers after it, unless it has been moved already.
   var starts: List<Evidence> = [before, Evidence.new()]
-  starts.push_unique(replay(before, answers).with_only_move())
+  starts.push_unique(after_answers(before, answers).with_only_move())
 
-  outcomes = starts.map(start => (start, replay(start, answers)))
+  outcomes = starts.map(start => (start, after_answers(start, answers)))
   for index in reverse 0..answers.size {
     if may_reach_back(answers, index) { continue }
 
     others = answers[..index] + answers[index + 1..]
-    if outcomes.all(((start, end)) => replay(start, others) == end) { answers = others }
+    if outcomes.all(((start, end)) => after_answers(start, others) == end) { answers = others }
   }
 
   answers
@@ -102,16 +169,28 @@ fn may_reach_back(answers: [Heard], index: Int) -> Bool {
     or index == answers.find_last_where(answer => answer.seen.power_out)
 }
 
-fn replay(start: Evidence, history: [Heard]) -> Evidence {
-  claim if start.last_from_crew is some(last) { result.accounts_for(last) }
-  claim every heard in history {
-    if heard.by is not none { result.accounts_for(heard.seen) }
-  }
-
+fn after_answers(start: Evidence, answers: [Heard]) -> Evidence {
   claim result.last_from_crew == start.last_from_crew
-    or any heard in history { heard.by is not none and result.last_from_crew == heard.seen }
 
   var evidence = start
-  for heard in history { evidence = heard.added_to(evidence) }
+  for answer in answers {
+    evidence = evidence.after(answer.seen, :feed, answer.at, answer.freshness)
+  }
+
+  evidence
+}
+
+fn replay(start: Evidence, history: [Step]) -> Evidence {
+  claim if start.last_from_crew is some(last) { result.accounts_for(last) }
+  claim every step in history {
+    if step is :heard(heard) and heard.by is not none { result.accounts_for(heard.seen) }
+  }
+
+  claim result.last_from_crew == start.last_from_crew or any step in history {
+    step is :heard(heard) and heard.by is not none and result.last_from_crew == heard.seen
+  }
+
+  var evidence = start
+  for step in history { evidence = step.added_to(evidence) }
   evidence
 }

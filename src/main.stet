@@ -32,6 +32,10 @@ claim before State.take_in(_, _, _, _, freshness) {
   any cli.read<Options>(_, _, _, _, _) returned options { freshness == options.freshness }
 }
 
+claim before State.withdraw(_, _, _, freshness) {
+  any cli.read<Options>(_, _, _, _, _) returned options { freshness == options.freshness }
+}
+
 // Only a round saves or publishes, so its claims cover every notice.
 claim never uses Publisher.publish except [Worker.run_round]
 claim never uses StateFolder.save except [Worker.run_round]

@@ -655,8 +655,12 @@ test "a round that's stopped takes the reports in too" {
 
 fn withdraw(number: Int) { expect run_command("withdraw saved {number}").exit_code == 0 }
 
-test "the round after a withdrawal is back to what the feed shows, even if that has died" {
-  (response, mark) = each((PeerResponse.ok, ""), (PeerResponse.down, "?"))
+test "the round after a withdrawal is back to what the feed shows, unless that has gone stale" {
+  (response, hold, south) = each(
+    (PeerResponse.ok, 10m, "in_service"),
+    (PeerResponse.down, 3m, "in_service?"),
+    (PeerResponse.down, 10m, "unknown?"),
+  )
   is_restarted = each(false, true)
   with_services(() => {
     _ = start_worker()
@@ -664,7 +668,7 @@ test "the round after a withdrawal is back to what the feed shows, even if that 
     set_peer("south", response)
     tell_desk("south", "out")
     tell_desk("north", "out")
-    wait(10m)
+    wait(hold)
     expect shown() == "north outage, south outage?"
 
     withdraw(1)
@@ -676,7 +680,7 @@ test "the round after a withdrawal is back to what the feed shows, even if that 
       wait(30s)
     }
 
-    expect shown() == "north outage, south in_service{mark}" and marks() == "withdrawn holding"
+    expect shown() == "north outage, south {south}" and marks() == "withdrawn holding"
   })
 }
 

@@ -49,13 +49,19 @@ pub type Evidence {
   pub readonly possible_trouble: Moment? = none,
   // The last trouble to be moved, which its feed may go on giving.
   pub readonly last_move: Move? = none,
+  // The region has been in service since `last_trouble` was first heard. So if a withdrawal leaves
+  // it without confirmations, it's unknown, and not an outage.
+  pub readonly is_trouble_over: Bool = false,
 }
   claim if @last_healthy is some(healthy) and @last_trouble is some(trouble) { healthy > trouble }
   claim if @cleared_at is some(cleared) and @last_trouble is some(trouble) { cleared > trouble }
 
   // A held region is an outage, with no good service to its credit.
   claim if @last_from_crew is some(last) and last.power_out {
-    @last_trouble is not none and @last_healthy is none and @cleared_at is none
+    @last_trouble is not none
+      and not @is_trouble_over
+      and @last_healthy is none
+      and @cleared_at is none
   }
 
 pub Evidence is Bytes
@@ -64,7 +70,7 @@ pub fn Evidence.new() -> Evidence { Evidence {} }
 
 pub fn Evidence.status(self) -> Status {
   if @cleared_at is not none { return :in_service }
-  if @last_trouble is none { :unknown } else { :outage }
+  if @last_trouble is none or @is_trouble_over { :unknown } else { :outage }
 }
 
 // Whether the region is in service by two separate observations that are both still recent.
@@ -74,6 +80,18 @@ pub spec fn Evidence.is_freshly_confirmed(self, now: Moment, freshness: Duration
     and now.micros() - freshness.micros() <= first.micros()
     and first < second
     and second.micros() <= now.micros() + 10_000_000
+}
+
+// Whether the region is in service by recent observations, unless it was so by stale ones `before`.
+pub spec fn Evidence.is_as_fresh_as(
+  self,
+  before: Evidence,
+  now: Moment,
+  freshness: Duration,
+) -> Bool {
+  @status() != :in_service
+    or @is_freshly_confirmed(now, freshness)
+    or before.status() == :in_service and not before.is_freshly_confirmed(now, freshness)
 }
 
 pub fn Evidence.is_held(self) -> Bool { @last_from_crew is some(last) and last.power_out }
@@ -98,7 +116,9 @@ fn Evidence.has_moved(self, seen: Observation, source: Source, now: Moment) -> B
 }
 
 // Returns an Evidence that has heard nothing, but would recognize the same moved trouble.
-pub fn Evidence.with_only_move(self) -> Evidence { Evidence { last_move: @last_move } }
+pub fn Evidence.with_only_move(self) -> Evidence {
+  Evidence { ..Evidence.new(), last_move: @last_move }
+}
 
 // Returns the evidence once `seen` has been heard from `source` at the time `now`.
 pub fn Evidence.after(
@@ -119,6 +139,8 @@ pub fn Evidence.after(
         and (@last_trouble is none or @last_trouble is some(trouble) and seen.observed_at > trouble)
         and @is_after_possible_trouble(seen.observed_at))
   }
+
+  claim result.is_as_fresh_as(self, now, freshness)
 
   // A healthy observation that counts isn't thrown away, so restoration is always within reach.
   claim if not seen.power_out
@@ -145,11 +167,14 @@ pub fn Evidence.after(
     trouble - now <= 1h
   }
 
-  // Trouble is only ever outweighed by two confirmations from between its own date and now.
+  // Trouble is only ever outweighed by two confirmations from between its own date and now. But
+  // hearing again of trouble that's over leaves an unknown region as it is.
   claim if seen.power_out and not @has_moved(seen, source, now) and result.status() != :outage {
-    @status() == :in_service and every kept in [@cleared_at, @last_healthy] {
-      if kept is some(at) { seen.observed_at < at and at - now <= 10s }
-    }
+    (@status() == :in_service
+        or @status() == :unknown and @is_trouble_over and not @is_after_trouble(seen.observed_at))
+      and every kept in [@cleared_at, @last_healthy] {
+        if kept is some(at) { seen.observed_at < at and at - now <= 10s }
+      }
   }
 
   // A report that's old news changes nothing, so fetching one again can't undo a confirmation. But
@@ -227,6 +252,26 @@ pub fn Evidence.after(
   } else {
     known.after_healthy(seen.observed_at, source, now, freshness)
   }
+}
+
+pub fn Evidence.with_trouble_over(self) -> Evidence {
+  if @is_held() { self } else { Evidence { ..self, is_trouble_over: true } }
+}
+
+// Takes the region out of service unless both of its confirmations are still recent. The later one
+// can still pair up with the next.
+pub fn Evidence.without_stale_service(self, now: Moment, freshness: Duration) -> Evidence {
+  claim (result.status() == :in_service) == @is_freshly_confirmed(now, freshness)
+
+  if @cleared_at is some(first)
+      and @last_healthy is some(second)
+      and first < second
+      and is_recent(first, now, freshness)
+      and is_recent(second, now, freshness) {
+    return self
+  }
+
+  Evidence { ..self, cleared_at: none }
 }
 
 // Returns the evidence with no crew reports but `remaining`, as far as that can be told without a
@@ -337,7 +382,7 @@ fn Evidence.after_trouble(self, at: Moment, source: Source, now: Moment) -> Evid
       and cleared > at
       and @last_healthy is some(healthy)
       and healthy > at {
-    return Evidence { ..self, last_trouble: at, trouble_source }
+    return Evidence { ..self, last_trouble: at, trouble_source, is_trouble_over: false }
   }
 
   @started_over(at, source)
@@ -348,6 +393,7 @@ fn Evidence.started_over(self, trouble: Moment, source: Source) -> Evidence {
     ..self,
     last_trouble: max(trouble, @last_trouble else trouble),
     trouble_source: @trouble_source_after(trouble, source),
+    is_trouble_over: false,
     last_healthy: none,
     cleared_at: none,
   }

@@ -51,8 +51,16 @@ pub fn State.take_in(
     )
   }
 
+  claim every name: Text {
+    @evidence(name).is_as_fresh_as((old self).evidence(name), now, freshness)
+  }
+
   waiting = @waiting(reports, listed)
   for index, report in waiting {
+    invariant every name: Text {
+      @evidence(name).is_as_fresh_as((old self).evidence(name), now, freshness)
+    }
+
     invariant every other: Report {
       @has_taken(other) == ((old self).has_taken(other) or waiting[..index].has(other))
     }
@@ -84,8 +92,8 @@ fn State.waiting(self, reports: [Report], listed: Set<Text>) -> List<Report> {
     .sorted_by(report => report.seen.observed_at)
 }
 
-// Takes back any of these reports that were taken in, as if they never had been.
-pub fn State.withdraw(edit self, withdrawn: Set<Report>) {
+// Takes back any of these reports that were taken in, in the round that closes at `now`.
+pub fn State.withdraw(edit self, withdrawn: Set<Report>, now: Moment, freshness: Duration) {
   claim @last_sequence == old @last_sequence
   claim every report: Report {
     @has_taken(report) == ((old self).has_taken(report) and not withdrawn.has(report))
@@ -96,6 +104,10 @@ pub fn State.withdraw(edit self, withdrawn: Set<Report>) {
     if (old self).has_taken_any(withdrawn, name) {
       @evidence(name).is_held() == calls_for_hold(@taken, name)
     }
+  }
+
+  claim every name: Text {
+    is_fair_withdrawal((old self).evidence(name), @evidence(name), now, freshness)
   }
 
   // No other region changes, and none does for a report that was never taken in.
@@ -117,26 +129,42 @@ pub fn State.withdraw(edit self, withdrawn: Set<Report>) {
     invariant every other: Text {
       if changed.has(other) and not _rest.has(other) {
         @evidence(other).is_held() == calls_for_hold(taken, other)
+          and is_fair_withdrawal((old self).evidence(other), @evidence(other), now, freshness)
       } else {
         @evidence(other) == (old self).evidence(other)
           and @journals.get(other) == (old @journals).get(other)
       }
     }
 
-    @rebuild(name, remaining.get(name) else [])
+    @rebuild(name, remaining.get(name) else [], now, freshness)
   }
 }
 
-fn State.rebuild(edit self, name: Text, remaining: [Report]) {
+fn State.rebuild(edit self, name: Text, remaining: [Report], now: Moment, freshness: Duration) {
   proved require every report: Report {
     remaining.has(report) == (@taken.has(report) and report.region == name)
   }
 
   claim @evidence(name).is_held() == calls_for_hold(@taken, name)
+  claim is_fair_withdrawal((old self).evidence(name), @evidence(name), now, freshness)
+  claim identical(@taken, old @taken) and @last_sequence == old @last_sequence
+  claim every other: Text {
+    if other != name {
+      @evidence(other) == (old self).evidence(other)
+        and @journals.get(other) == (old @journals).get(other)
+    }
+  }
 
-  edit kept = @journals.get_or_insert(name, Journal.new(@evidence(name)))
+  before = @evidence(name)
+  edit kept = @journals.get_or_insert(name, Journal.new(before))
   kept.keep_only(remaining)
-  @regions[name] = kept.evidence()
+  if before.status() != :in_service { kept.drop_stale_service(now, freshness) }
+
+  // A region that's in service stays so, even if it wouldn't have been without the report.
+  rebuilt = kept.evidence()
+  is_kept =
+    before.status() == :in_service and rebuilt.status() != :in_service and not rebuilt.is_held()
+  @regions[name] = if is_kept { before } else { rebuilt }
 }
 
 // Takes in a round's answers, which has one for each region, and returns the notice for them.
@@ -185,6 +213,9 @@ pub fn State.close_round(edit self, answers: [Answer], now: Moment, freshness: D
   }
 
   claim identical(@taken, old @taken)
+  claim every name: Text {
+    @evidence(name).is_as_fresh_as((old self).evidence(name), now, freshness)
+  }
 
   for index, answer in answers {
     invariant every i, other in answers {
@@ -206,6 +237,10 @@ pub fn State.close_round(edit self, answers: [Answer], now: Moment, freshness: D
   // Following the clock lets a worker that has lost its state still outnumber its older notices.
   @last_sequence = max(next, now.ms())
   entries = answers.map(answer => Entry.of(answer, @evidence(answer.region), now, freshness))
+  for entry in entries {
+    if edit @journals.get(entry.name) is some(kept) { kept.close_round(entry.status) }
+  }
+
   Notice.of(@last_sequence, now, entries)
 }
 
@@ -223,8 +258,24 @@ spec fn State.has_taken_any(self, reports: Set<Report>, name: Text) -> Bool {
   }
 }
 
+// Only two recent confirmations put a region in service, and only a hold takes it out.
+spec fn is_fair_withdrawal(
+  before: Evidence,
+  after: Evidence,
+  now: Moment,
+  freshness: Duration,
+) -> Bool {
+  opaque
+  if before.status() == :in_service {
+    after.status() == :in_service or after.is_held()
+  } else {
+    after.status() != :in_service or after.is_freshly_confirmed(now, freshness)
+  }
+}
+
 // Whether a crew saw the region's power out, and no crew saw it on at a later time.
 spec fn calls_for_hold(reports: Set<Report>, name: Text) -> Bool {
+  opaque
   any out: Report {
     reports.has(out) and out.region == name and out.seen.power_out and every on: Report {
       if reports.has(on) and on.region == name and not on.seen.power_out {

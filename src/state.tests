@@ -1,6 +1,7 @@
 import codec
 import json
-import ./region { Observation, Source }
+import random
+import ./region { Observation, Source, Status }
 
 fn at(seconds: Int) -> Moment { Moment.from_seconds(1_800_000_000 + seconds) }
 
@@ -204,12 +205,14 @@ test "older good service doesn't let old trouble take a region out of service" {
 
 // ## Withdrawals
 
-test "a withdrawal gives a region with a dead feed its last known status back" {
+test "a withdrawal gives a dead feed's last known status back, unless that's stale good service" {
+  (now, if_restored) = each((310, "in_service at 20 by feed"), (311, "unknown"), (9000, "unknown"))
   cases: [(List<Answer>, Str)] = [
     ([], "unknown"),
     ([on("a", 10)], "unknown"),
     ([out("a", 0), on("a", 10)], "outage at 0 by feed"),
-    ([out("a", 0), on("a", 10), on("a", 20)], "in_service at 20 by feed"),
+    ([out("a", 0), on("a", 10), on("a", 20)], if_restored),
+    ([on("a", 10), on("a", 20), out("a", 0)], if_restored),
     ([out("a", 40)], "outage at 40 by feed"),
   ]
   mistake = crew(out("a", each(-9000, 40)))
@@ -217,8 +220,170 @@ test "a withdrawal gives a region with a dead feed its last known status back" {
     var state = State.new()
     for answer in answers { _ = state.round(40, [answer]) }
     expect state.round_with(60, [mistake], [missed("a")]) == "outage?: a outage?"
-    state.withdraw(Set.of([mistake]))
-    expect state.last_known(9000) == expected
+    state.withdraw(Set.of([mistake]), at(now), 5m)
+    expect state.last_known(now) == expected
+  }
+}
+
+// Feed trouble at 0 and good service at 10 and 20, and then a mistaken report that's withdrawn at
+// `seconds`. The feed says `during` in the hold.
+fn after_mistake(seconds: Int, during: Answer = missed("a")) -> State {
+  mistake = crew(out("a", 40))
+  var state = State.new()
+  for answer in [out("a", 0), on("a", 10), on("a", 20)] { _ = state.round(30, [answer]) }
+  _ = state.round_with(60, [mistake], [during])
+  state.withdraw(Set.of([mistake]), at(seconds), 5m)
+  state
+}
+
+test "trouble is over only if the region has been in service since it was first heard" {
+  (trouble_at, expected) = each((-5, "unknown"), (0, "unknown"), (5, "outage at 5 by feed"))
+  var during = after_mistake(9000, out("a", trouble_at)), afterward = after_mistake(9000)
+  _ = afterward.round(9000, [out("a", trouble_at)])
+  expect during.last_known(9000) == expected and afterward.last_known(9000) == expected
+}
+
+test "the answer in a withdrawal's own round counts, and stale good service doesn't" {
+  (now, expected) = each((320, "in_service: a in_service"), (321, "unknown?: a unknown?"))
+  var state = after_mistake(now)
+  expect state.round(now, [on("a", now)]) == expected
+  expect state.round(now + 30, [on("a", now + 30)]) == "in_service: a in_service"
+}
+
+test "confirmations that one withdrawal found stale outweigh no trouble after the next" {
+  var state = after_mistake(9000)
+  for answer in [on("a", 8990), out("a", 5), on("a", 9000)] { _ = state.round(9000, [answer]) }
+  _ = state.round_with(9030, [crew(out("a", 9030))], [missed("a")])
+  state.withdraw(Set.of([crew(out("a", 9030))]), at(9060), 5m)
+  expect state.last_known(9060) == "outage at 5 by feed"
+}
+
+test "good service that no notice showed doesn't end the trouble before it" {
+  (first, second) = (crew(out("a", 5)), crew(out("a", 6)))
+  var state = State.new()
+  _ = state.round_with(30, [first], [out("a", 0)])
+  for observed in [10, 20] { _ = state.round(60, [on("a", observed)]) }
+
+  // The desk corrects the report's time.
+  state.withdraw(Set.of([first]), at(90), 5m)
+  _ = state.round_with(90, [second], [missed("a")])
+  state.withdraw(Set.of([first, second]), at(9000), 5m)
+  expect state.last_known(9000) == "outage at 0 by feed"
+}
+
+test "a region that's in service stays so, even if it wouldn't be without the report" {
+  // Without the report, trouble at 20 is new, and starts the count over.
+  (trouble_at, now) = (each(0, 20), each(120, 9000))
+  mistake = crew(out("a", 25))
+  var state = State.new()
+  _ = state.round(0, [out("a", 0)])
+  _ = state.round_with(30, [mistake, crew(on("a", 30))], [out("a", trouble_at)])
+  expect state.round(60, [on("a", 40)]) == "in_service: a in_service"
+  state.withdraw(Set.of([mistake]), at(now), 5m)
+  expect state.last_known(now) == "in_service at 40 by feed"
+}
+
+// What reaches the worker in one round.
+type Event = answered(Answer) | reported(Report) | withdrawn(Report)
+
+// The feed may lag or repeat itself, but its dates never go back. Times are multiples of 10
+// seconds, so that many are equal.
+fn story(edit rng: random.Rng) -> List<(Int, Event)> {
+  var rounds = List<(Int, Event)>(), outs = List<Report>(), now = 0, feed_at = -600
+  var from_feed = out("a", feed_at)
+  for index in 0..30 {
+    now += if rng.below(6) == 0 { 400 } else { 30 }
+    date = now - 10 * rng.below(if rng.below(4) == 0 { 50 } else { 6 })
+    kind = rng.below(10)
+    if kind < 2 and not outs.is_empty() {
+      rounds.push((now, :withdrawn(outs.remove(rng.below(outs.size)))))
+    } else if kind < 5 {
+      report = crew(if rng.below(3) == 0 { on("a", date) } else { out("a", date) }, "Unit {index}")
+      if report.seen.power_out { outs.push(report) }
+      rounds.push((now, :reported(report)))
+    } else {
+      if date > feed_at {
+        from_feed = if rng.below(5) == 0 { out("a", date) } else { on("a", date) }
+      }
+
+      feed_at = max(feed_at, date)
+      rounds.push((now, :answered(from_feed)))
+    }
+  }
+
+  rounds
+}
+
+fn State.play(edit self, seconds: Int, event: Event) -> Entry {
+  var answer = missed("a")
+  match event {
+    :answered(given) => answer = given
+    :reported(report) => @take_in([report], Set.of(["a"]), at(seconds), 5m)
+    :withdrawn(report) => @withdraw(Set.of([report]), at(seconds), 5m)
+  }
+
+  @close_round([answer], at(seconds), 5m).regions[0]
+}
+
+// What a region that isn't in service should show after the last of these rounds, which is a
+// withdrawal. `shown` has its status after each of the others.
+fn due_after(rounds: [(Int, Event)], shown: [Status]) -> (Status, Moment?) {
+  var twin = State.new(), latest: Moment? = none, began = 0
+  for index, (seconds, event) in rounds {
+    seen = match event {
+      :answered(answer) => answer.seen
+      :reported(report) if not rounds.any(round => round.1 == :withdrawn(report)) => report.seen
+      else => continue
+    }
+
+    _ = twin.play(seconds, event)
+    if seen is some(trouble) and trouble.power_out {
+      is_new = (latest else at(-9000)) < trouble.observed_at
+      if is_new { latest = trouble.observed_at }
+
+      // A hold is an outage however old its report is.
+      if is_new or event is :reported(_) and not has_crew_on_after(trouble, rounds[..index]) {
+        began = index
+      }
+    }
+  }
+
+  without = twin.evidence("a")
+  if without.cleared_at is some(first) and at(rounds[rounds.size - 1].0) - first <= 5m {
+    return (:in_service, without.last_healthy)
+  }
+
+  if latest is none or shown[began..].has(:in_service) {
+    (:unknown, none)
+  } else {
+    (:outage, latest)
+  }
+}
+
+fn has_crew_on_after(trouble: Observation, rounds: [(Int, Event)]) -> Bool {
+  rounds.any(((_, event)) => {
+    event is :reported(report)
+      and not report.seen.power_out
+      and report.seen.observed_at > trouble.observed_at
+  })
+}
+
+test "a withdrawal leaves the status that the rule for it gives" {
+  for seed in 0..1000 {
+    var rng = random.new(u64(seed)), state = State.new(), shown = List<Status>()
+    rounds = story(edit rng)
+    for index, (seconds, event) in rounds {
+      entry = state.play(seconds, event)
+      if event is :withdrawn(_) {
+        if shown.last() == :in_service {
+          expect entry.status == :in_service
+        } else {
+          expect (entry.status, entry.as_of) == due_after(rounds[..=index], shown)
+        }
+      }
+
+      shown.push(entry.status)
+    }
   }
 }
 
@@ -228,7 +393,7 @@ test "old good service doesn't clear the feed's trouble that a withdrawn report 
   var state = State.new()
   _ = state.round(30, [if is_heard_first { out("a", 30) } else { missed("a") }])
   _ = state.round_with(60, [mistake], [if is_heard_first { missed("a") } else { out("a", 30) }])
-  state.withdraw(Set.of([mistake]))
+  state.withdraw(Set.of([mistake]), at(90), 5m)
   for observed in [10, 20, 30, 40] {
     expect state.round(90, [on("a", observed)]) == "outage?: a outage?"
   }
@@ -242,9 +407,9 @@ test "good service from during a hold counts once that's withdrawn, but not if i
   _ = state.round_with(30, [first], [on("a", 30)])
   _ = state.round(60, [on("a", 60)])
   _ = state.round_with(90, [lift, second], [missed("a")])
-  state.withdraw(Set.of([second]))
+  state.withdraw(Set.of([second]), at(120), 5m)
   expect state.last_known(120) == "outage at 0 by crew"
-  state.withdraw(Set.of([first, second]))
+  state.withdraw(Set.of([first, second]), at(150), 5m)
   expect state.last_known(150) == "in_service at 70 by crew"
 }
 
@@ -254,7 +419,7 @@ test "the hold passes to an out that remains, and no other region changes" {
   reports = [mistake, crew(out("a", remaining_at), "Unit 9"), crew(out("b", 10))]
   var state = State.new()
   _ = state.round_with(30, reports, [on("a", 30), on("b", 30)])
-  state.withdraw(Set.of([mistake]))
+  state.withdraw(Set.of([mistake]), at(60), 5m)
   for now in [60, 90] {
     expect state.round(now, [on("a", now), on("b", now)]) == "outage?: a outage?, b outage?"
   }
@@ -267,7 +432,7 @@ test "good service that was stale when it was heard doesn't count after a withdr
   var state = State.new()
   _ = state.round_with(5, [mistake], [out("a", 0)])
   for observed in [10, 20] { _ = state.close_round([on("a", observed)], at(100), 1m) }
-  state.withdraw(Set.of([mistake]))
+  state.withdraw(Set.of([mistake]), at(120), 5m)
   expect state.last_known(120) == "outage at 0 by feed"
 }
 
@@ -276,15 +441,15 @@ const held_state = "837701044f2ef362416186bf0d216b5c79f69b96a5a8bb82e73360961e80
   + "cde0c031e01e8070932b176506e061832f96bf9867fd82e73360961e8070932b1765060146556e697420374161"
   + "1d603a5d18a301"
 
-fn older_held_state() -> State {
-  saved = codec.from_hex(held_state) else panic("this is hex")
+fn decode(hex: Str) -> State {
+  saved = codec.from_hex(hex) else panic("this is hex")
   bytes.try_decode<State>(saved) else panic("an older state can be read")
 }
 
 test "an older state's report can be withdrawn, and old good service still restores nothing" {
-  var state = older_held_state()
+  var state = decode(held_state)
   expect state.last_known(90) == "outage at 50 by crew"
-  state.withdraw(Set.of([crew(out("a", 50))]))
+  state.withdraw(Set.of([crew(out("a", 50))]), at(120), 5m)
   for observed in [10, 20, 50, 60] {
     expect state.round(120, [on("a", observed)]) == "unknown?: a unknown?"
   }
@@ -294,18 +459,18 @@ test "an older state's report can be withdrawn, and old good service still resto
 
 test "in an older state, the feed's trouble counts once it's heard again" {
   is_heard_during_hold = each(true, false)
-  var state = older_held_state()
+  var state = decode(held_state)
   if is_heard_during_hold { _ = state.round(90, [out("a", 30)]) }
-  state.withdraw(Set.of([crew(out("a", 50))]))
+  state.withdraw(Set.of([crew(out("a", 50))]), at(90), 5m)
   if not is_heard_during_hold { _ = state.round(90, [out("a", 30)]) }
   expect state.last_known(120) == "outage at 30 by feed"
 }
 
 test "withdrawing a new report leaves an older state's hold, and the other way round" {
   (withdrawn_at, remaining_at) = each((80, 50), (50, 80))
-  var state = older_held_state()
+  var state = decode(held_state)
   _ = state.round_with(90, [crew(out("a", 80))], [on("a", 90)])
-  state.withdraw(Set.of([crew(out("a", withdrawn_at))]))
+  state.withdraw(Set.of([crew(out("a", withdrawn_at))]), at(120), 5m)
   _ = state.round(120, [on("a", 120)])
   expect state.last_known(150) == "outage at {remaining_at} by crew"
 }
@@ -323,7 +488,38 @@ test "in an older state, a withdrawal leaves what the feed and the other reports
     var state = State.new()
     _ = state.round_with(60, others.map(other => crew(other)) + [mistake], [answer])
     state.journals.clear()
-    state.withdraw(Set.of([mistake]))
+    state.withdraw(Set.of([mistake]), at(90), 5m)
     expect state.last_known(90) == expected and state.evidence("a").is_held() == is_held
   }
+}
+
+// The release that first kept journals saved this. A crew said that a was out at 0 and on at 10,
+// its feed restored it at 20, and a crew said out at 40. The feed of b said out at 0, a crew said
+// out at 10, and the feed then said on at 20 and 40.
+const journaled_state = [
+  "8477014b2d044f2ef364416187bf0d216b5c79f69be6a096a5a8bb82e73360961e00dafa2a17650601c010cde0c0",
+  "31e0e01e00dafa2a176506e0416287bf0d216b5c79f69be6a096a5a8bb82e73360961e8016312917650601c010cd",
+  "e0c031e0e01e80163129176506e0644161846c28f4614b7567fc6087bf0d216b5c79f69be6a096a5a8bbe0c010cd",
+  "e0c010cde0e0e087bf0d216b5c79f69be6a096a5a8bb82e73360961e00dafa2a17650601c010cde0c031e0e01e00",
+  "dafa2a176506e0a404ad422f96bf98ec9e1e8016312917650682e73360961e008098281765060146556e69742037",
+  "1b00a3e1111e00adc92917650682e73360961e801631291765060046556e697420371b00a3e1111e00adc9291765",
+  "0682e73360961e00adc92917650600e01b00a3e1111e00dafa2a17650682e73360961e00dafa2a1765060146556e",
+  "697420371b00a3e1114162846c28f4614b7567fca204ad422f96bf98ec9e1e00adc92917650682e73360961e00ad",
+  "c92917650600e01b00a3e1111e00dafa2a17650682e73360961e00dafa2a17650600e01b00a3e11187bf0d216b5c",
+  "79f69be6a096a5a8bbe0c010cde0c010cde01e00809828176506e087bf0d216b5c79f69be6a096a5a8bb82e73360",
+  "961e8016312917650601c010cde0c031e0e01e80163129176506e0a104ad422f96bf98ec9e1e00adc92917650682",
+  "e73360961e801631291765060146556e697420371b00a3e11164832f96bf9867fd82e73360961e00809828176506",
+  "0146556e697420374161832f96bf9867fd82e73360961e801631291765060046556e697420374161832f96bf9867",
+  "fd82e73360961e801631291765060146556e697420374162832f96bf9867fd82e73360961e00dafa2a1765060146",
+  "556e6974203741611d40ec5c18a301",
+].join("")
+
+test "an older journal shows which trouble is over" {
+  (now, statuses) = each(
+    (60, "in_service?: a in_service?, b in_service?"),
+    (9000, "outage?: a unknown?, b outage?"),
+  )
+  var state = decode(journaled_state)
+  state.withdraw(Set.of([crew(out("a", 40)), crew(out("b", 10))]), at(now), 5m)
+  expect state.round(now, [missed("a"), missed("b")]) == statuses
 }

@@ -89,7 +89,7 @@ fn Worker.run_round(self, folder: StateFolder, edit state: State) {
 
   // Before that, the round acts on every withdrawal that was read.
   claim before State.take_in(_, _, _, _, _) { State.withdraw called }
-  claim before State.withdraw(_, withdrawn) {
+  claim before State.withdraw(_, withdrawn, _, _) {
     last read_reports returned from_crews and withdrawn == from_crews.reports.withdrawn
   }
 
@@ -101,7 +101,7 @@ fn Worker.run_round(self, folder: StateFolder, edit state: State) {
   from_crews = read_reports(folder)
   now = Clock.now()
   listed = Set.of(@feeds.all.map(feed => feed.region))
-  state.withdraw(from_crews.reports.withdrawn)
+  state.withdraw(from_crews.reports.withdrawn, now, @freshness)
   state.take_in(from_crews.reports.standing(), listed, now, @freshness)
   issued = state.close_round(outcomes.map(outcome => outcome.answer), now, @freshness)
   @save_and_publish(folder, state, issued)
