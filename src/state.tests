@@ -283,6 +283,19 @@ test "a region that's in service stays so, even if it wouldn't be without the re
   expect state.last_known(now) == "in_service at 40 by feed"
 }
 
+test "trouble that started the count over during a hold still does once that's withdrawn" {
+  mistake = crew(out("a", 125))
+  var state = State.new()
+  for answer in [out("a", 50), on("a", 105)] { _ = state.round(150, [answer]) }
+  _ = state.round_with(150, [mistake], [missed("a")])
+  for answer in [out("a", 50), out("a", 60), on("a", 110), out("a", 70)] {
+    _ = state.round(150, [answer])
+  }
+
+  state.withdraw(Set.of([mistake]), at(150), 5m)
+  expect state.last_known(150) == "outage at 70 by feed"
+}
+
 // What reaches the worker in one round.
 type Event = answered(Answer) | reported(Report) | withdrawn(Report)
 
