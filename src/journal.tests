@@ -4,13 +4,16 @@ fn at(seconds: Int) -> Moment { Moment.from_seconds(1_800_000_000 + seconds) }
 
 // How a story's feed and clock behave. An orderly feed may lag, repeat itself or be silent for
 // long, but its dates never go back. A mistyping one is orderly, but often gives one `out` with a
-// wrong year. In a wild story the dates go back, or are hours ahead, and so is the clock.
-type Manner = orderly | mistyping | wild
+// wrong year. A disorderly one does that too, and has trouble and good service in any order, all
+// recent. In a wild story the dates go back, or are hours ahead, and so is the clock.
+type Manner = orderly | mistyping | disorderly | wild
 
 const mistyped = Observation { power_out: true, observed_at: at(2_000_000_000) }
 
 // Times are multiples of 10 seconds, so that many are equal.
 fn story(edit rng: random.Rng, manner: Manner, size: Int, crew_percent: Int) -> List<Heard> {
+  if manner == :disorderly { return disorderly_story(edit rng, size, crew_percent) }
+
   var history = List<Heard>(), now = 0
   var from_feed = Observation { power_out: true, observed_at: at(-600) }
   for index in 0..size {
@@ -33,6 +36,27 @@ fn story(edit rng: random.Rng, manner: Manner, size: Int, crew_percent: Int) -> 
 
     seen = if manner == :mistyping and rng.below(4) == 0 { mistyped } else { from_feed }
     history.push(Heard { seen, by: none, at: at(now), freshness: 5m })
+  }
+
+  history
+}
+
+// Trouble tends to be older than the good service around it, so that it matters which came first.
+fn disorderly_story(edit rng: random.Rng, size: Int, crew_percent: Int) -> List<Heard> {
+  var history = List<Heard>(), now = 3700
+  if rng.below(2) == 0 {
+    history = [Heard { seen: mistyped, by: none, at: at(0), freshness: 5m }, hearing(false, 0, 0)]
+  }
+
+  for index in 0..size {
+    now += 10
+    is_crew = rng.below(200) < crew_percent
+    power_out = rng.below(if is_crew { 4 } else { 2 }) != 0
+    lag = rng.below(8) + if power_out and not is_crew { 6 } else { 0 }
+    heard = hearing(power_out, now - lag * 10, now, if is_crew { "Unit {index}" } else { none })
+    history.push(
+      if is_crew or rng.below(10) != 0 { heard } else { Heard { ..heard, seen: mistyped } }
+    )
   }
 
   history
@@ -81,9 +105,18 @@ test "after a withdrawal, a region is just as if the report had never been heard
   }
 }
 
-// Here the answers that were dropped can change which two healthy observations pair up.
-test "whatever the dates, a withdrawal loses no other trouble or hold" {
-  for seed in 0..2000 { play(seed, :wild, expect_same_trouble) }
+// Here the answers that were dropped can leave a region with less good service, but never with
+// more.
+test "whatever the dates, a withdrawal loses no other trouble or hold, and invents no service" {
+  manner = each(Manner.disorderly, Manner.wild)
+  for seed in 0..2000 {
+    play(seed, manner, (found, expected) => {
+      expect_same_trouble(found, expected)
+      if found.cleared_at is some(cleared) {
+        expect expected.cleared_at is some(due) and cleared <= due
+      }
+    })
+  }
 }
 
 fn expect_same_trouble(found: Evidence, expected: Evidence) {
