@@ -84,7 +84,8 @@ The owner has left this as a stated limit. It says what happens today.
   later trouble which was over before the hold.
 - Only a few of a feed's answers are kept from during a hold. If their dates went back and forth, or
   most were nearly stale, a withdrawal may pair up other confirmations than all of them would have.
-  Those are still two that were recent when heard, and later than all trouble.
+  Those are still two that are recent, and later than all trouble. If it gave two wrong years, a
+  withdrawal may change which of them is recognized.
 - A NUMBER that isn't a whole number is refused like one that no report has.
 - Withdrawals are kept in the reports file. If that's lost, those that a round has saved stay in
   effect, but the same report can be entered afresh.

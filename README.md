@@ -78,8 +78,9 @@ times, and then the feeds' answers. If it can't read them, it logs that and publ
   back. Otherwise it's an `outage` as of its latest remaining trouble, or `unknown` if it has none
   or has been in service since that trouble was first heard. Two confirmations then restore it as
   usual. A region that's already in service stays so.
-- For that, the state keeps a few of the feed's answers from between each report and the next.
-  NOTES.md has the limits, such as for a report that a release without `withdraw` took in.
+- For that, the state keeps a few of the feed's answers from between each report and the next. If
+  too little was kept of a feed whose dates go back and forth, a withdrawal errs towards not in
+  service. NOTES.md has the other limits, such as for a report that a release without `withdraw` took in.
 
 ## The services
 **A feed** answers a GET with a 2xx and this body. The time is RFC 3339, and says when the power was

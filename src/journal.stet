@@ -4,6 +4,9 @@ import bytes { Bytes }
 import ./crew { Report }
 import ./region { Evidence, Observation, Status }
 
+// Only a feed whose dates go back and forth can need more answers than this between two reports.
+const max_answers = 12
+
 // An observation, with the time and the limit that its round judged it by. Judging it by later ones
 // could make a stale observation count, or a confirmation expire.
 pub data Heard {
@@ -22,6 +25,15 @@ pub fn Heard.added_to(self, evidence: Evidence) -> Evidence {
 fn Heard.was_recent(self) -> Bool { region.is_recent(@seen.observed_at, @at, @freshness) }
 
 fn Heard.was_confirmation(self) -> Bool { not @seen.power_out and @was_recent() }
+
+// The date of its trouble, unless that's too far ahead for it to be sure to count.
+fn Heard.trouble(self) -> Moment? {
+  if @seen.power_out and @seen.observed_at - @at <= region.max_trouble_lead {
+    @seen.observed_at
+  } else {
+    none
+  }
+}
 
 // Something that happened to a region. Hearing the rest again can't show what notices said of it.
 pub type Step =
@@ -62,11 +74,12 @@ pub type Journal {
 pub Journal is Bytes {
   version = 2
 
-  // What the notices said wasn't kept, so it's worked out from what each round heard.
+  // What the notices said wasn't kept, so it's worked out from what each round heard. Nor were the
+  // answers that `parts_good_service` finds.
   fn upgrade(take old: JournalV1) -> Journal {
     _ = old.after_past  // Adding the rest again gives this.
     var journal = Journal.new(old.start)
-    for round in (old.past + old.answers).chunks_by(heard => heard.at) {
+    for round in without_doubtful_service(old.past + old.answers).chunks_by(heard => heard.at) {
       for heard in round { journal.add(heard) }
       journal.close_round(journal.evidence().status())
     }
@@ -94,6 +107,10 @@ pub fn Journal.evidence(self) -> Evidence { after_answers(@after_past, @answers)
 pub fn Journal.add(edit self, heard: Heard) {
   if heard.by is none {
     @answers = needed_answers(@answers + [heard], @after_past)
+    if @answers.size > max_answers {
+      @answers = needed_answers(without_doubtful_service(@answers), @after_past)
+    }
+
     return
   }
 
@@ -145,7 +162,7 @@ fn needed_answers(take answers: List<Heard>, before: Evidence) -> List<Heard> {
 
   outcomes = starts.map(start => (start, after_answers(start, answers)))
   for index in reverse 0..answers.size {
-    if may_reach_back(answers, index) { continue }
+    if may_reach_back(answers, index) or parts_good_service(answers, index) { continue }
 
     others = answers[..index] + answers[index + 1..]
     if outcomes.all(((start, end)) => after_answers(start, others) == end) { answers = others }
@@ -165,8 +182,49 @@ fn may_reach_back(answers: [Heard], index: Int) -> Bool {
 
   // Trouble may outdate a crew's, or show that earlier trouble or good service is too far ahead.
   index == answers.find_max_by(answer => (answer.seen.power_out, answer.seen.observed_at))
+    or index
+      == answers.find_max_by(answer => (answer.trouble() is not none, answer.seen.observed_at))
     or index == answers.find_where(answer => answer.seen.power_out and answer.was_recent())
     or index == answers.find_last_where(answer => answer.seen.power_out)
+}
+
+// Whether the answer is new trouble, which keeps the good service after it from pairing up with any
+// before it. Without it, such a pair could outweigh the next trouble.
+fn parts_good_service(answers: [Heard], index: Int) -> Bool {
+  require 0 <= index < answers.size
+
+  trouble = answers[index].trouble() else return false
+  if find_trouble(answers[..index], trouble) is not none { return false }
+
+  rest = answers[index + 1..]
+  next = find_trouble(rest, trouble) else return false
+  has_service_after(rest[..next], rest[next].seen.observed_at)
+}
+
+fn find_trouble(answers: [Heard], since: Moment) -> Int? {
+  answers.find_where(answer => answer.trouble() is some(at) and at >= since)
+}
+
+fn has_service_after(answers: [Heard], at: Moment) -> Bool {
+  answers.any(answer => answer.was_confirmation() and answer.seen.observed_at > at)
+}
+
+// Drops a feed's good service that's followed by older trouble. That errs towards an outage, and
+// leaves no answer for `parts_good_service` to keep.
+fn without_doubtful_service(history: [Heard]) -> List<Heard> {
+  var kept = List<Heard>()
+  for run in history.chunks_by(heard => heard.by is none) {
+    for index, heard in run {
+      is_doubtful = heard.by is none
+        and not heard.seen.power_out
+        and run[index..].any(
+          later => later.seen.power_out and later.seen.observed_at < heard.seen.observed_at
+        )
+      if not is_doubtful { kept.push(heard) }
+    }
+  }
+
+  kept
 }
 
 fn after_answers(start: Evidence, answers: [Heard]) -> Evidence {

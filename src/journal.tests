@@ -70,7 +70,11 @@ fn play(seed: Int, manner: Manner, check: fn(Evidence, Evidence)) {
     before = journal.evidence()
     journal.add(heard)
     model.push(heard)
-    expect journal.evidence() == heard.added_to(before)
+    if manner == :disorderly {
+      expect_no_more_service(journal.evidence(), heard.added_to(before))
+    } else {
+      expect journal.evidence() == heard.added_to(before)
+    }
 
     outs = model.filter(other => other.by is not none and other.seen.power_out)
     if rng.below(5) == 0 and rng.choice(outs) is some(mistake) {
@@ -108,14 +112,26 @@ test "after a withdrawal, a region is just as if the report had never been heard
 // Here the answers that were dropped can leave a region with less good service, but never with
 // more.
 test "whatever the dates, a withdrawal loses no other trouble or hold, and invents no service" {
-  manner = each(Manner.disorderly, Manner.wild)
   for seed in 0..2000 {
-    play(seed, manner, (found, expected) => {
+    play(seed, :disorderly, expect_no_more_service)
+    play(seed, :wild, (found, expected) => {
       expect_same_trouble(found, expected)
-      if found.cleared_at is some(cleared) {
-        expect expected.cleared_at is some(due) and cleared <= due
-      }
+      expect_no_more_service(found, expected)
     })
+  }
+}
+
+fn expect_no_more_service(found: Evidence, expected: Evidence) {
+  if found.cleared_at is some(cleared) {
+    expect expected.cleared_at is some(due) and cleared <= due
+  }
+
+  // If the good service that moved a mistyped date was dropped, a later answer moves it.
+  if found.last_move is some(move) and expected.last_move is some(due) and move.to > due.to {
+    expect found.last_trouble == max(move.to, expected.last_trouble else due.to)
+    expect found.last_from_crew == expected.last_from_crew
+  } else {
+    expect_same_trouble(found, expected)
   }
 }
 
@@ -164,6 +180,28 @@ test "the feed's latest trouble is still the source, once a clock that's set bac
   journal.add(hearing(false, -7200, -7200))
   journal.keep_only([Report { region: "a", seen: hearing(true, 20, 20).seen, by: "Ann" }])
   expect journal.evidence().trouble_source == :feed
+}
+
+test "real trouble between two mistyped dates outlasts a withdrawal" {
+  var journal = Journal.new(Evidence.new())
+  journal.add(hearing(true, 2_000_000_000, 0))
+  journal.add(hearing(true, 0, 10, "Ann"))
+  for (observed, heard) in [(1_999_999_999, 20), (30, 30), (4000, 4000), (2_000_000_000, 4030)] {
+    journal.add(hearing(true, observed, heard))
+  }
+
+  journal.keep_only([])
+  expect journal.evidence().last_trouble == at(4000)
+}
+
+test "a journal doesn't grow with a feed that takes turns at good service and older trouble" {
+  confirmations = [hearing(false, -10, 0), hearing(false, 0, 0)]
+  var journal = Journal.new(slow_evidence(confirmations))
+  for now in 0..3000 by 10 {
+    journal.add(hearing(false, now, now))
+    journal.add(hearing(true, now - 30, now))
+    expect journal.answers.size <= 12
+  }
 }
 
 test "a journal doesn't grow with the rounds" {

@@ -536,3 +536,22 @@ test "an older journal shows which trouble is over" {
   state.withdraw(Set.of([crew(out("a", 40)), crew(out("b", 10))]), at(now), 5m)
   expect state.round(now, [missed("a"), missed("b")]) == statuses
 }
+
+// The same release saved this after the feed of a said out at 50 and on at 105, a crew said out at
+// 125, and the feed said out at 50, out at 60, on at 110 and out at 70. It dropped the out at 60.
+const disorderly_state = [
+  "8477014b2d044f2ef362416187bf0d216b5c79f69be6a096a5a8bb82e73360961e40d90b3017650601c010cde0c0",
+  "31e0e01e40d90b30176506e0624161846c28f4614b7567fca304ad422f96bf98ec9e1e4018b73117650682e73360",
+  "961e8070932b17650601e01b00a3e1111ec09cd53117650682e73360961e80f7262f17650600e01b00a3e1111e00",
+  "dfe43117650682e73360961e809dc42c17650601e01b00a3e11187bf0d216b5c79f69be6a096a5a8bbe0c010cd1e",
+  "40acda2e176506c010cde01e8070932b176506e087bf0d216b5c79f69be6a096a5a8bb82e73360961e40d90b3017",
+  "650601c010cde0c031e0e01e40d90b30176506e0a104ad422f96bf98ec9e1e00d6a73117650682e73360961e40d9",
+  "0b301765060146556e697420371b00a3e11161832f96bf9867fd82e73360961e40d90b301765060146556e697420",
+  "3741611d60b15e18a301",
+].join("")
+
+test "an older journal that kept too little of a feed errs towards an outage" {
+  var state = decode(disorderly_state)
+  state.withdraw(Set.of([crew(out("a", 125))]), at(180), 5m)
+  expect state.last_known(180) == "outage at 70 by feed"
+}
