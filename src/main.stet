@@ -13,6 +13,7 @@ import io
 import net
 import serving
 import sockets
+import web
 import ./config { Options }
 import ./desk
 import ./publisher { Publisher }
@@ -39,6 +40,13 @@ claim before State.withdraw(_, _, _, freshness) {
 // Only a round saves or publishes, so its claims cover every notice.
 claim never uses Publisher.publish except [Worker.run_round]
 claim never uses StateFolder.save except [Worker.run_round]
+
+// No call waits on a connection that was left idle, which a firewall may have forgotten.
+claim never uses Http except [web.Client.request]
+
+claim before web.Client.request(api, _, _) {
+  api.network is some(network) and network.reuse == :never
+}
 
 fn configure(options: Options) -> Worker {
   feeds = config.load_feeds()
