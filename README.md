@@ -83,6 +83,9 @@ times, and then the feeds' answers. If it can't read them, it logs that and publ
   service. NOTES.md has the other limits, such as for a report that a release without `withdraw` took in.
 
 ## The services
+Each call, and each retry, opens a new connection. So none is lost to a firewall that forgets idle
+ones.
+
 **A feed** answers a GET with a 2xx and this body. The time is RFC 3339, and says when the power was
 observed, not when the feed was asked. A feed has to observe more often than the freshness limit, or
 its region can never be restored. Other fields are ignored, but the body can be at most 64 KiB, once
@@ -191,7 +194,8 @@ the status that a withdrawal leaves. For that, see Withdrawals below.
 - The worker has one feed for each region in the file, and no name twice. A round has one answer for
   each, and its notice one entry for each, in the file's order. That each feed is called at its own
   URL, and that its reply is read correctly, is only tested.
-- Every call to a feed has the 64 KiB limit on its reply.
+- Every call to a feed has the 64 KiB limit on its reply. Every call, to a feed or the publisher,
+  asks Stet's client for a new connection.
 - Each region takes in its own crew reports and answer and no other, by the rules above. One with no
   answer is unconfirmed, and only crew reports and withdrawals can change its status. No answer
   clears a hold. `confirmed` and the headline are as described above.
@@ -221,7 +225,7 @@ Everything about calls and time: reading the feeds and the settings, retries, `-
 run the whole worker against fake services, with simulated kills, power cuts, disk faults and lost
 or late calls. They also test that a printed report or withdrawal is never lost, that no report is
 taken in again after a restart, that a command which is frozen at any of its file operations holds
-up no notice or stop, and that no crew name is published. Four scripts run the built program over
+up no notice or stop, and that no crew name is published. Five scripts run the built program over
 real sockets. No test completes an https call.
 
 - test/storm.py takes 500 feeds through an outage, a kill and a recovery.
@@ -235,6 +239,8 @@ real sockets. No test completes an https call.
   to be prompt. No test has a name with over two addresses, or a lookup that hangs.
 - test/crew_reports.py enters 200 reports, 50 at a time, beside a running worker, and kills a first
   try at each. It withdraws 100 more in the same way, and freezes a command as it writes.
+- test/firewall.py has a feed and a publisher that ignore a connection once it has been idle for 2
+  seconds. Both have to be reached in each of eight rounds.
 
 That a late retry doesn't replace a newer notice is tested against a fake that follows the table
 above, and depends on the real service following it too.

@@ -1,6 +1,7 @@
 // A region's status feed, which answers a GET with {"power_out": true, "observed_at": "…"}.
 import backoff
 import web
+import ./connections
 import ./region { Observation }
 
 const first_retry_delay = 250ms
@@ -46,9 +47,10 @@ pub fn Feed.ask(self) -> Observation {
     decompress: true,
   }
 
+  api = web.Client { ..@api, network: connections.network() }
   var retries = backoff.Backoff.new(Int.max_value(), first_retry_delay, max_retry_delay)
   loop {
-    return @api.request("/", call).parse_json<Observation>() catch e {
+    return api.request("/", call).parse_json<Observation>() catch e {
       if retries.wait(at_least: e.wait()) { continue }
       fail e
     }

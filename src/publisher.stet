@@ -3,6 +3,7 @@
 // since a request that we've given up on may still reach it later.
 import json
 import web
+import ./connections
 import ./notice { Notice }
 
 pub type Publisher { api: web.Client }
@@ -31,7 +32,7 @@ pub fn Publisher.publish(self, issued: Notice, deadline: Duration) {
     budget: false,
   }
 
-  api = web.Client { ..@api, timeout: deadline, retry }
+  api = web.Client { ..@api, timeout: deadline, retry, network: connections.network() }
   body = json.encode(issued)
   _ = api.request("/", web.Request { method: "PUT", body: :json(body) })
 }
