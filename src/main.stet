@@ -48,6 +48,11 @@ claim before web.Client.request(api, _, _) {
   api.network is some(network) and network.reuse == :never
 }
 
+// Nor does a call give up on connecting while it still has time, as far as the client allows.
+claim before web.Client.request(api, _, _) {
+  api.network is some(network) and api.timeout is some(limit) and network.connect_timeout >= limit
+}
+
 fn configure(options: Options) -> Worker {
   feeds = config.load_feeds()
   config.check_open_file_limit(feeds.all)
