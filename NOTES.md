@@ -30,6 +30,7 @@ The owner has left this as a stated limit. It says what happens today.
 12. Withdrawing a report never lifts a hold that the remaining reports call for, and changes no
     other region.
 13. A mistyped date never hides real trouble that follows it.
+14. No connection holds up the notice or a stop.
 
 ## Other rules
 **Observations**
@@ -97,6 +98,7 @@ The owner has left this as a stated limit. It says what happens today.
   got through by its deadline, it's dropped for the next round's notice.
 - Retries wait 250 ms at first, doubling up to 2 s, less some jitter, or longer if Retry-After asks.
   A call that hangs is left open until the deadline, so that a slow service still gets through.
+  README.md gives the one exception, for an https handshake.
 - All of a round's feeds share one deadline, which counts from the round's start.
 - With too few open files for its regions, the worker refuses to start, with exit code 2, and says
   how many it needs. `report` makes no calls, so it has no such need.

@@ -84,7 +84,8 @@ times, and then the feeds' answers. If it can't read them, it logs that and publ
 
 ## The services
 Each call, and each retry, opens a new connection. So none is lost to a firewall that forgets idle
-ones.
+ones. Connecting counts towards `--deadline`. An https handshake also has its own limit of 25
+seconds, and is then tried again.
 
 **A feed** answers a GET with a 2xx and this body. The time is RFC 3339, and says when the power was
 observed, not when the feed was asked. A feed has to observe more often than the freshness limit, or
@@ -195,7 +196,7 @@ the status that a withdrawal leaves. For that, see Withdrawals below.
   each, and its notice one entry for each, in the file's order. That each feed is called at its own
   URL, and that its reply is read correctly, is only tested.
 - Every call to a feed has the 64 KiB limit on its reply. Every call, to a feed or the publisher,
-  asks Stet's client for a new connection.
+  asks Stet's client for a new connection, with no less time to connect than the call has.
 - Each region takes in its own crew reports and answer and no other, by the rules above. One with no
   answer is unconfirmed, and only crew reports and withdrawals can change its status. No answer
   clears a hold. `confirmed` and the headline are as described above.
@@ -225,8 +226,8 @@ Everything about calls and time: reading the feeds and the settings, retries, `-
 run the whole worker against fake services, with simulated kills, power cuts, disk faults and lost
 or late calls. They also test that a printed report or withdrawal is never lost, that no report is
 taken in again after a restart, that a command which is frozen at any of its file operations holds
-up no notice or stop, and that no crew name is published. Five scripts run the built program over
-real sockets. No test completes an https call.
+up no notice or stop, and that no crew name is published. Six scripts run the built program over
+real sockets.
 
 - test/storm.py takes 500 feeds through an outage, a kill and a recovery.
 - test/many_feeds.py has 5,000 feeds, 2,000 of them hung. Every working feed has to be heard, and
@@ -241,6 +242,9 @@ real sockets. No test completes an https call.
   try at each. It withdraws 100 more in the same way, and freezes a command as it writes.
 - test/firewall.py has a feed and a publisher that ignore a connection once it has been idle for 2
   seconds. Both have to be reached in each of eight rounds.
+- test/slow_https.py has https feeds and publishers that wait up to 20 seconds before a handshake.
+  They have to be reached if the deadline allows, and can't hold up the notice or a stop. It's
+  skipped without `openssl`.
 
 That a late retry doesn't replace a newer notice is tested against a fake that follows the table
 above, and depends on the real service following it too.

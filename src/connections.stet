@@ -1,8 +1,13 @@
 // How every call to a feed or to the publisher connects.
 import web
 
-pub fn network() -> web.Network {
-  // A firewall may forget an idle connection without a word, even between two retries. A call on
-  // that would hang until its deadline.
-  web.Network { reuse: :never }
+// `time_limit` is the whole call's.
+pub fn network(time_limit: Duration) -> web.Network {
+  web.Network {
+    // A firewall may forget an idle connection without a word, even between two retries. A call on
+    // that would hang until its deadline.
+    reuse: :never,
+    // Without this, a TLS handshake gets only 10 seconds. The client never gives one over 25.
+    connect_timeout: time_limit,
+  }
 }

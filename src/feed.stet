@@ -21,8 +21,7 @@ pub type Feed {
 }
 
 pub fn Feed.new(region: Str, url: Url) -> Feed {
-  // An attempt may take all the time that's left, so a feed that's merely slow is still heard.
-  api = web.Client { site: web.site(url), timeout: forever }
+  api = web.Client { site: web.site(url) }
   Feed { region, open_files: if has_numeric_host(url) { 1 } else { open_files_for_name }, api }
 }
 
@@ -47,7 +46,8 @@ pub fn Feed.ask(self) -> Observation {
     decompress: true,
   }
 
-  api = web.Client { ..@api, network: connections.network() }
+  // An attempt may take all the time that's left, so a feed that's merely slow is still heard.
+  api = web.Client { ..@api, timeout: forever, network: connections.network(forever) }
   var retries = backoff.Backoff.new(Int.max_value(), first_retry_delay, max_retry_delay)
   loop {
     return api.request("/", call).parse_json<Observation>() catch e {

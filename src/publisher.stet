@@ -32,7 +32,7 @@ pub fn Publisher.publish(self, issued: Notice, deadline: Duration) {
     budget: false,
   }
 
-  api = web.Client { ..@api, timeout: deadline, retry, network: connections.network() }
+  api = web.Client { ..@api, timeout: deadline, retry, network: connections.network(deadline) }
   body = json.encode(issued)
   _ = api.request("/", web.Request { method: "PUT", body: :json(body) })
 }
