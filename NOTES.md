@@ -3,10 +3,10 @@
 ## Open questions
 The owner has left this as a stated limit. It says what happens today.
 
-- **What should a region show when a report that the previous release took in is withdrawn?** That
-  release kept only the latest trouble, so the report may have overwritten a feed's. The region is
-  `unknown`, or an `outage` if other trouble is known, until it has two confirmations. Those still
-  have to be later than the withdrawn report, since rules 1 and 2 outrank the ticket.
+- **What should a region show when a report is withdrawn that a release without `withdraw` took
+  in?** That release kept only the latest trouble, so the report may have overwritten a feed's. The
+  region is `unknown`, or an `outage` if other trouble is known, until it has two confirmations.
+  Those still have to be later than the withdrawn report, by rules 1 and 2.
 
 ## Rules that must always hold
 1. An old report of good service never clears an outage or puts a region in service, even after a

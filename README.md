@@ -80,7 +80,8 @@ times, and then the feeds' answers. If it can't read them, it logs that and publ
   usual. A region that's already in service stays so.
 - For that, the state keeps a few of the feed's answers from between each report and the next. If
   too little was kept of a feed whose dates go back and forth, a withdrawal errs towards not in
-  service. NOTES.md has the other limits, such as for a report that a release without `withdraw` took in.
+  service. NOTES.md has the other limits, such as for a report that a release without `withdraw`
+  took in.
 
 ## The services
 Each call, and each retry, opens a new connection. So none is lost to a firewall that forgets idle
@@ -142,14 +143,14 @@ the status that a withdrawal leaves. For that, see Withdrawals below.
   the other, always restore it if the first was recent when it was heard too. If the region
   is held, the first has to be the crew report that lifts the hold.
 - New trouble starts the count over, unless both confirmations are dated after it and at most 10
-  seconds ahead of the clock. Only trouble takes a region out of service. Unless the clock has been
-  set back, older good service never weakens its two confirmations, and they outweigh all older
-  trouble but a crew's that holds the region.
+  seconds ahead of the clock, or it repeats a date that was moved. Only trouble takes a region out
+  of service. Unless the clock has been set back, older good service never weakens its two
+  confirmations, and they outweigh all older trouble but a crew's that holds the region.
 - A report that's no later than the last trouble changes nothing, unless a date that the worker has
   kept is too far ahead of the clock (see NOTES.md). But the latest crew report always decides the
   hold, and a feed that repeats a crew's trouble becomes its source.
 - The date of the last trouble to be moved is remembered until other trouble is moved. A feed that
-  repeats it changes nothing while it's over an hour ahead. No other date is ignored in that way.
+  repeats it changes nothing while it's over an hour ahead.
 - After any reports in any order, a region that's `in_service` has two healthy observations that are
   later than all the trouble it ever reported. There's one exception: trouble that's still over an
   hour ahead when a later, recent report is heard counts as an hour ahead of then, and so do its

@@ -1,4 +1,7 @@
 # Reviews
+Bugs 1 to 4 below have since been mended. So have three of the gaps: the dropped connection, stale
+confirmations after a withdrawal, and a withdrawal that wrongly gives `in_service` for a feed whose
+dates go back and forth. The owner has left the other gaps as stated limits.
 
 ## 2027-01-06, at 2516a0c
 Two bugs, both seen in the built program. Both need a feed that lags behind the crews. No report,
