@@ -204,6 +204,7 @@ pub fn replay(reports: [Report], freshness: Duration) -> Evidence {
         }
     }
 
+    // If no date had to be moved, the last trouble is simply the latest so far.
     invariant if evidence.last_trouble is some(last) and is_trouble_believable(reports) {
       any i in 0..index {
         reports[i].seen.power_out and reports[i].seen.observed_at == last
