@@ -56,6 +56,32 @@ test "reports are numbered as they're recorded, and a repeat prints the original
   })
 }
 
+test "reports are listed as they were entered, whatever their times, and a mistyped year is refused" {
+  told = [
+    ("on", "08:01:40", "Unit 7"),
+    ("on", "08:01:45", "Unit 9"),
+    ("on", "08:00:40", "Unit 3"),
+    ("out", "08:00:50", "Unit 3"),
+  ]
+  at_desk(() => {
+    write_file("regions.json", regions.replace("http://127.0.0.1:9/bay", "https://127.0.0.1:9/bay"))
+    for index, (word, at, by) in told {
+      expect run_command("{record} North {word} --at 2025-12-21T{at}Z --by '{by}'")
+        == printed("{index + 1}: North {word} at 2025-12-21T{at}.000Z by {by}")
+    }
+
+    expect_failure("{record} North out --at 2072-01-06T15:00:00Z --by 'Unit 7'", 2, "--at")
+    expect run_command("withdraw data 4")
+      == printed("4: North out at 2025-12-21T08:00:50.000Z by Unit 3 (withdrawn)")
+    expect run_command("reports data") == printed("""
+      1: North on at 2025-12-21T08:01:40.000Z by Unit 7 (waiting)
+      2: North on at 2025-12-21T08:01:45.000Z by Unit 9 (waiting)
+      3: North on at 2025-12-21T08:00:40.000Z by Unit 3 (waiting)
+      4: North out at 2025-12-21T08:00:50.000Z by Unit 3 (withdrawn)
+      """)
+  })
+}
+
 test "another region, word or moment makes another report" {
   (region, word, at) = each(
     ("Bay Road", "out", "2025-12-20T08:00:00.000Z"),
