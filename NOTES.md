@@ -1,13 +1,5 @@
 # Notes
 
-## Open questions
-The owner has left this as a stated limit. It says what happens today.
-
-- **What should a region show when a report is withdrawn that a release without `withdraw` took
-  in?** That release kept only the latest trouble, so the report may have overwritten a feed's. The
-  region is `unknown`, or an `outage` if other trouble is known, until it has two confirmations.
-  Those still have to be later than the withdrawn report, by rules 1 and 2.
-
 ## Rules that must always hold
 1. An old report of good service never clears an outage or puts a region in service, even after a
    restart or through a withdrawal.
@@ -70,26 +62,17 @@ The owner has left this as a stated limit. It says what happens today.
   wait for a turn.
 - `(holding)` goes by the saved state, so it stays while the worker is stopped or doesn't list the
   region.
-- A report is known by its region, word, moment and name. So if the reports file is lost, holds stay
-  and new reports are still taken in, though their numbers start again from 1.
 
 **Withdrawals**
 - The next round acts on a withdrawal even if the worker doesn't list the region. An earlier `out`
   that takes over the hold is listed as `(holding)` once that round has been saved.
-- A region counts as having been in service only if that was its status as a round closed. For the
-  time before this release, that's worked out from the answers and reports that were kept.
+- A region counts as having been in service only if that was its status as a round closed.
 - An `unknown` that a withdrawal leaves stays so if the feed repeats trouble that's over, or gives
   older trouble. Later trouble is an outage, even if it's older than the stale confirmations.
 - If only one of the two confirmations has gone stale, the other still counts towards restoration.
 - An outage that a remaining report's hold began stays an outage, even if its `as_of` is that of
   later trouble which was over before the hold.
-- Only a few of a feed's answers are kept from during a hold. If their dates went back and forth, or
-  most were nearly stale, a withdrawal may pair up other confirmations than all of them would have.
-  Those are still two that are recent, and later than all trouble. If it gave two wrong years, a
-  withdrawal may change which of them is recognized.
 - A NUMBER that isn't a whole number is refused like one that no report has.
-- Withdrawals are kept in the reports file. If that's lost, those that a round has saved stay in
-  effect, but the same report can be entered afresh.
 
 **Calls**
 - Any failure of a feed is retried, including a 4xx, a redirect and a body that can't be read or is
@@ -113,8 +96,6 @@ The owner has left this as a stated limit. It says what happens today.
   ones are dropped and counted. Those that are still waiting at a stop are lost.
 - A notice's number is the time in milliseconds, or one more than the last if that's greater. If the
   publisher holds a higher one, each notice gets a 409, which is logged, until our clock passes it.
-- The saved files have no checksum. One that's cut short is refused, but a changed byte in a name or
-  a date may go unnoticed.
 - With an empty state folder, every region starts as `unknown`, even if the public notice showed an
   outage. To start again after a damaged state, remove only the file `state`. The crew reports that
   aren't withdrawn are then taken in afresh, which brings their holds back.

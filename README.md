@@ -2,8 +2,7 @@
 A worker that keeps one public power outage notice current. In each round it asks every region's
 feed at once, retries failures until a deadline, and sends one combined notice to a publishing
 service. It declares service restored only after two fresh confirmations. The desk can also enter
-what crews report, and withdraw a mistaken outage. NOTES.md has the rules that must always hold, and
-the open questions.
+what crews report, and withdraw a mistaken outage. NOTES.md has the rules that must always hold.
 
 ## Running it
 Build it with `stet release -o out/outage-notice`, and ship the whole of out/. Then:
@@ -33,9 +32,6 @@ for each feed, or 1 if its URL has a numeric address, since every feed may hang 
 It logs to standard error, and runs until SIGTERM or Ctrl-C, when it exits with 0. It exits with 2
 for a bad setting, and with 1 if the state folder is in use, damaged or can't be opened. A
 regions file named `report`, `reports` or `withdraw` needs `./` before it.
-
-An older release's state folder still opens. Once this release has saved the state or the reports,
-an older one refuses that file as damaged. So upgrade the worker before the desk's commands.
 
 ## Crew reports
 ```console
@@ -78,10 +74,6 @@ times, and then the feeds' answers. If it can't read them, it logs that and publ
   back. Otherwise it's an `outage` as of its latest remaining trouble, or `unknown` if it has none
   or has been in service since that trouble was first heard. Two confirmations then restore it as
   usual. A region that's already in service stays so.
-- For that, the state keeps a few of the feed's answers from between each report and the next. If
-  too little was kept of a feed whose dates go back and forth, a withdrawal errs towards not in
-  service. NOTES.md has the other limits, such as for a report that a release without `withdraw`
-  took in.
 
 ## The services
 Each call, and each retry, opens a new connection. So none is lost to a firewall that forgets idle
@@ -99,9 +91,7 @@ it's unzipped.
 
 Trouble that's dated over an hour ahead, as with a mistyped year, is moved to an hour after the next
 recent observation is heard. Fetching it again then changes nothing while it's still over an hour
-ahead, even after a restart. Only the last date to be moved is recognized for each region, so a feed
-that keeps giving new wrong dates, or takes turns between two, holds its outage until it stops. A
-date that an older release moved counts once more.
+ahead, even after a restart.
 
 **The publishing service** takes a PUT at PUBLISHER_URL, with the token as a bearer token:
 
@@ -134,6 +124,41 @@ for `unknown`. A region is `confirmed` if its feed answered in this round with a
 that agrees. So an outage with only one healthy observation so far is an unconfirmed `outage`. The
 notice's own `status` is `outage` if any region's is, and otherwise `unknown` if any region's is.
 It's `confirmed` only if every region is.
+
+## Limits
+- The worker and `report` start slowly with very many regions. They take about 3 seconds with 5,000,
+  and 20 with 12,000. A signal in that time ends the worker at once, but not with exit code 0.
+- Each region recognizes only the last mistyped date to be moved. So a feed that keeps giving new
+  wrong dates, or takes turns between two, holds its outage until it stops.
+- Only a few of a feed's answers are kept from between one crew report and the next. If their dates
+  went back and forth, or most were nearly stale, a withdrawal may pair up other confirmations than
+  all of them would have, and errs towards not in service. Any that it uses are still recent, and
+  later than all trouble. If the feed gave two wrong years, a withdrawal may change which of them is
+  recognized.
+- The files `state` and `reports` have no checksum. One that's cut short is refused, but other
+  damage may go unnoticed. A flipped bit in `reports` can undo a withdrawal, and so can putting back
+  an older copy of that file.
+- If `reports` is lost, its holds stay, but the `reports` command doesn't list them. To withdraw
+  one, enter the very same report again first. New reports are still taken in, and their numbers
+  start again from 1. Withdrawals that a round has saved stay in effect, unless the withdrawn report
+  is entered afresh.
+- If `reports` is a link that leads out of the state folder, the worker can't read it. `withdraw`
+  then prints its line but changes no notice.
+
+## Upgrading
+Any older release's state folder still opens, but there's no going back. An older release refuses
+`state` as damaged once a newer worker has saved it, and a release without `withdraw` refuses
+`reports` once a newer command has.
+
+- Upgrade the worker before the desk's commands. Beside a worker without `withdraw`, the command
+  `withdraw` prints its line but changes no notice.
+- Withdrawing a report that a release without `withdraw` took in can publish a long-closed outage,
+  or turn a real one into `unknown`. That release kept only a region's latest trouble, so the report
+  may have overwritten the feed's. The region is `unknown`, or an `outage` if other trouble is
+  known, until it has two confirmations that are later than the withdrawn report.
+- A release that didn't ignore repeats of a mistyped date kept no record of the dates that it moved,
+  so each of those counts once more. Nor did it record when a region was in service. A withdrawal
+  works that out from the answers and reports that it kept.
 
 ## What's proved
 **A region's status,** whether its reports come from its feed or its crews. These aren't proved of
@@ -218,8 +243,7 @@ The proofs rely on the claims of Stet's own libraries, and say nothing of how lo
 ## What's checked as it runs
 The options' limits and the limit on open files are checked at the start. So is the saved state,
 which counts as damaged if it keeps a confirmation that's no later than its region's last trouble,
-or any for a region that's held. Neither it nor the reports have a checksum, so not all damage is
-noticed.
+or any for a region that's held.
 
 ## What's only tested
 Everything about calls and time: reading the feeds and the settings, retries, `--interval` and
