@@ -20,8 +20,11 @@ out/outage-notice regions.json data
 
 The worker keeps its state in the folder that you name, here `data`. Keep that folder between runs,
 since it's how outages are remembered, and keep the regions file outside it. PUBLISHER_URL has to be
-https, or on this machine. The hard limit on open files (`ulimit -Hn`) has to be at least 64, plus 5
-for each feed, or 1 if its URL has a numeric address, since every feed may hang at once.
+https, or on this machine. Run just one worker for each notice.
+
+Every feed may hang at once, so the hard limit on open files (`ulimit -Hn`) has to be at least 64,
+plus 5 for each feed, or 1 if its URL has a numeric address. With fewer, the worker exits with 2 and
+says how many it needs. The desk's commands have no such need.
 
 | Option | Default | Meaning |
 |-|-|-|
@@ -32,6 +35,9 @@ for each feed, or 1 if its URL has a numeric address, since every feed may hang 
 It logs to standard error, and runs until SIGTERM or Ctrl-C, when it exits with 0. It exits with 2
 for a bad setting, and with 1 if the state folder is in use, damaged or can't be opened. A
 regions file named `report`, `reports` or `withdraw` needs `./` before it.
+
+To start again after a damaged state, remove only the folder's file `state`. The crew reports that
+aren't withdrawn are then taken in afresh, which brings their holds back.
 
 ## Crew reports
 ```console
@@ -89,9 +95,10 @@ it's unzipped.
 {"power_out": true, "observed_at": "2027-01-15T08:00:10Z"}
 ```
 
-Trouble that's dated over an hour ahead, as with a mistyped year, is moved to an hour after the next
-recent observation is heard. Fetching it again then changes nothing while it's still over an hour
-ahead, even after a restart.
+Trouble counts at its own date. But if it's still over an hour ahead when a recent observation is
+heard, from the feed or a crew, it's moved to an hour after that. So one mistyped year holds an
+outage for an hour, and not for ever. Fetching the same date again then changes nothing while it's
+still over an hour ahead, even after a restart.
 
 **The publishing service** takes a PUT at PUBLISHER_URL, with the token as a bearer token:
 
@@ -118,12 +125,15 @@ That's what keeps a delayed retry from replacing a newer notice.
 | the same | changes nothing | 2xx |
 | less | changes nothing | 409 |
 
-A region's `status` is `outage`, `in_service` or `unknown`, and `as_of` is the time of the
-observation behind it. `source` says who made that: `feed`, `crew`, or `feed` if both did. It's null
-for `unknown`. A region is `confirmed` if its feed answered in this round with a recent observation
-that agrees. So an outage with only one healthy observation so far is an unconfirmed `outage`. The
-notice's own `status` is `outage` if any region's is, and otherwise `unknown` if any region's is.
-It's `confirmed` only if every region is.
+The regions are in the file's order. A region's `status` is `outage`, `in_service` or `unknown`, and
+`as_of` is the time of the observation behind it. An outage's `as_of` is kept between 1970 and an
+hour after `issued_at`, whatever its feed says. `source` says who made that observation: `feed`,
+`crew`, or `feed` if both did. Both are null for `unknown`.
+
+A region is `confirmed` if its feed answered in this round with a recent observation that agrees. So
+an outage with only one healthy observation so far is an unconfirmed `outage`. The notice's own
+`status` is `outage` if any region's is, and otherwise `unknown` if any region's is. It's
+`confirmed` only if every region is.
 
 ## Limits
 - The worker and `report` start slowly with very many regions. They take about 3 seconds with 5,000,
