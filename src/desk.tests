@@ -82,6 +82,16 @@ test "reports are listed as they were entered, whatever their times, and a misty
   })
 }
 
+test "a time is printed in UTC, with six digits if it needs them" {
+  at_desk(() => {
+    expect run_command(
+      "{record} 'Bay Road' out --at 2025-12-22T01:30:00.000250+05:30 --by 'Unit 4'"
+    ) == printed("1: Bay Road out at 2025-12-21T20:00:00.000250Z by Unit 4")
+    expect_failure("{record} North off --at 2025-12-22T08:00:00Z --by 'Unit 4'", 2, "off")
+    expect_failure("{record} North out --at 2025-12-22T08:00:00Z --by ' '", 2, "--by")
+  })
+}
+
 test "another region, word or moment makes another report" {
   (region, word, at) = each(
     ("Bay Road", "out", "2025-12-20T08:00:00.000Z"),
@@ -170,6 +180,29 @@ test "with a damaged state, reports are still recorded, but their marks aren't g
     expect run_command(north_out) == printed(north_line)
     expect_failure("reports data", 1, "damaged")
     expect run_command("withdraw data 1") == printed(north_withdrawn)
+  })
+}
+
+test "a report from the start of 1970 is recorded, even beside a damaged state" {
+  at_desk(() => {
+    write_file("data/state", "not a state")
+    expect run_command("{record} North out --at 1970-01-01T00:00:00Z --by 'Unit 4'")
+      == printed("1: North out at 1970-01-01T00:00:00.000Z by Unit 4")
+    expect_failure("reports data", 1, "damaged")
+  })
+}
+
+test "a failure is one line, which begins with the program's name" {
+  no_folder = `"dtaa": no such file or folder`
+  (command, exit_code, message) = each(
+    (north_out.replace("North", "north"), 2, "the regions file doesn't list north"),
+    (north_out.replace("data", "dtaa"), 1, no_folder),
+    (Text("withdraw data 'no 1'"), 2, `can't withdraw "no 1": no report has that number`),
+    (Text("withdraw dtaa 1"), 1, no_folder),
+    (Text("reports dtaa"), 1, no_folder),
+  )
+  at_desk(() => {
+    expect run_command(command) == CommandResult { exit_code, stderr: "outage-notice: {message}\n" }
   })
 }
 

@@ -956,6 +956,18 @@ test "a bad setting is refused before any call" {
   })
 }
 
+test "the options are checked before the publisher's settings" {
+  (options, message) = each(
+    ("--deadline 16s", "--interval has to be at least twice --deadline (see --help)"),
+    ("--deadline 15s", "PUBLISHER_URL: it isn't set"),
+  )
+  file = regions_file([("north", "north")])
+  scenarios.run(main, autostart: false, files: [("regions.json", file)], () => {
+    run = run_command("{arguments} {options}")
+    expect run.exit_code == 2 and run.stdout == "" and run.stderr == "outage-notice: {message}\n"
+  })
+}
+
 test "a bad list of regions is refused" {
   (regions, message) = each(
     (`[]`, "no regions"),
