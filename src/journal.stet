@@ -2,38 +2,11 @@
 // no good service during a hold, so a report is taken back by hearing all the rest again.
 import bytes { Bytes }
 import ./crew { Report }
+import ./heard { Heard }
 import ./region { Evidence, Observation, Status }
 
 // Only a feed whose dates go back and forth can need more answers than this between two reports.
 const max_answers = 12
-
-// An observation, with the time and the limit that its round judged it by. Judging it by later ones
-// could make a stale observation count, or a confirmation expire.
-pub data Heard {
-  seen: Observation,
-  by: Text?,  // the crew's name, or none for the feed
-  at: Moment,
-  freshness: Duration,
-}
-
-pub Heard is Bytes
-
-pub fn Heard.added_to(self, evidence: Evidence) -> Evidence {
-  evidence.after(@seen, if @by is none { :feed } else { :crew }, @at, @freshness)
-}
-
-fn Heard.was_recent(self) -> Bool { region.is_recent(@seen.observed_at, @at, @freshness) }
-
-fn Heard.was_confirmation(self) -> Bool { not @seen.power_out and @was_recent() }
-
-// The date of its trouble, unless that's too far ahead for it to be sure to count.
-fn Heard.trouble(self) -> Moment? {
-  if @seen.power_out and @seen.observed_at - @at <= region.max_trouble_lead {
-    @seen.observed_at
-  } else {
-    none
-  }
-}
 
 // Something that happened to a region. Hearing the rest again can't show what notices said of it.
 pub type Step =
@@ -55,7 +28,7 @@ fn Step.added_to(self, evidence: Evidence) -> Evidence {
 
 fn Step.crew_report(self) -> (Observation, Text)? {
   :heard(heard) = self else return none
-  (heard.seen, try heard.by)
+  heard.crew_report()
 }
 
 pub type Journal {
@@ -69,7 +42,7 @@ pub type Journal {
   // Whether the last notice had the region in service, with no crew report since.
   is_in_service: Bool,
 }
-  claim every answer in @answers { answer.by is none }
+  claim every answer in @answers { answer.source() == :feed }
 
 pub Journal is Bytes {
   version = 2
@@ -94,7 +67,7 @@ type JournalV1 {
   after_past: Evidence,
   answers: List<Heard> = [],
 }
-  claim every answer in @answers { answer.by is none }
+  claim every answer in @answers { answer.source() == :feed }
 
 pub JournalV1 is Bytes
 
@@ -105,7 +78,7 @@ pub fn Journal.new(start: Evidence) -> Journal {
 pub fn Journal.evidence(self) -> Evidence { after_answers(@after_past, @answers) }
 
 pub fn Journal.add(edit self, heard: Heard) {
-  if heard.by is none {
+  if heard.source() == :feed {
     @answers = needed_answers(@answers + [heard], @after_past)
     if @answers.size > max_answers {
       @answers = needed_answers(without_doubtful_service(@answers), @after_past)
@@ -182,8 +155,9 @@ fn may_reach_back(answers: [Heard], index: Int) -> Bool {
 
   // Trouble may outdate a crew's, or show that earlier trouble or good service is too far ahead.
   index == answers.find_max_by(answer => (answer.seen.power_out, answer.seen.observed_at))
-    or index
-      == answers.find_max_by(answer => (answer.trouble() is not none, answer.seen.observed_at))
+    or index == answers.find_max_by(
+      answer => (answer.believable_trouble() is not none, answer.seen.observed_at)
+    )
     or index == answers.find_where(answer => answer.seen.power_out and answer.was_recent())
     or index == answers.find_last_where(answer => answer.seen.power_out)
 }
@@ -193,7 +167,7 @@ fn may_reach_back(answers: [Heard], index: Int) -> Bool {
 fn parts_good_service(answers: [Heard], index: Int) -> Bool {
   require 0 <= index < answers.size
 
-  trouble = answers[index].trouble() else return false
+  trouble = answers[index].believable_trouble() else return false
   if find_trouble(answers[..index], trouble) is not none { return false }
 
   rest = answers[index + 1..]
@@ -202,7 +176,7 @@ fn parts_good_service(answers: [Heard], index: Int) -> Bool {
 }
 
 fn find_trouble(answers: [Heard], since: Moment) -> Int? {
-  answers.find_where(answer => answer.trouble() is some(at) and at >= since)
+  answers.find_where(answer => answer.believable_trouble() is some(at) and at >= since)
 }
 
 fn has_service_after(answers: [Heard], at: Moment) -> Bool {
@@ -213,9 +187,9 @@ fn has_service_after(answers: [Heard], at: Moment) -> Bool {
 // leaves no answer for `parts_good_service` to keep.
 fn without_doubtful_service(history: [Heard]) -> List<Heard> {
   var kept = List<Heard>()
-  for run in history.chunks_by(heard => heard.by is none) {
+  for run in history.chunks_by(heard => heard.source() == :feed) {
     for index, heard in run {
-      is_doubtful = heard.by is none
+      is_doubtful = heard.source() == :feed
         and not heard.seen.power_out
         and run[index..].any(
           later => later.seen.power_out and later.seen.observed_at < heard.seen.observed_at
@@ -241,11 +215,11 @@ fn after_answers(start: Evidence, answers: [Heard]) -> Evidence {
 fn replay(start: Evidence, history: [Step]) -> Evidence {
   claim if start.last_from_crew is some(last) { result.accounts_for(last) }
   claim every step in history {
-    if step is :heard(heard) and heard.by is not none { result.accounts_for(heard.seen) }
+    if step is :heard(heard) and heard.source() == :crew { result.accounts_for(heard.seen) }
   }
 
   claim result.last_from_crew == start.last_from_crew or any step in history {
-    step is :heard(heard) and heard.by is not none and result.last_from_crew == heard.seen
+    step is :heard(heard) and heard.source() == :crew and result.last_from_crew == heard.seen
   }
 
   var evidence = start

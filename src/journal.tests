@@ -25,7 +25,7 @@ fn story(edit rng: random.Rng, manner: Manner, size: Int, crew_percent: Int) -> 
     date = at(now + 10 - lag * 10)
     if rng.below(100) < crew_percent {
       seen = Observation { power_out: rng.below(2) == 0, observed_at: date }
-      history.push(Heard { seen, by: "Unit {index}", at: at(now), freshness: 5m })
+      history.push(Heard.from_crew(Report { region: "a", seen, by: "Unit {index}" }, at(now), 5m))
       continue
     }
 
@@ -35,7 +35,7 @@ fn story(edit rng: random.Rng, manner: Manner, size: Int, crew_percent: Int) -> 
     }
 
     seen = if manner == :mistyping and rng.below(4) == 0 { mistyped } else { from_feed }
-    history.push(Heard { seen, by: none, at: at(now), freshness: 5m })
+    history.push(Heard.from_feed(seen, at(now), 5m))
   }
 
   history
@@ -45,7 +45,7 @@ fn story(edit rng: random.Rng, manner: Manner, size: Int, crew_percent: Int) -> 
 fn disorderly_story(edit rng: random.Rng, size: Int, crew_percent: Int) -> List<Heard> {
   var history = List<Heard>(), now = 3700
   if rng.below(2) == 0 {
-    history = [Heard { seen: mistyped, by: none, at: at(0), freshness: 5m }, hearing(false, 0, 0)]
+    history = [Heard.from_feed(mistyped, at(0), 5m), hearing(false, 0, 0)]
   }
 
   for index in 0..size {
@@ -55,7 +55,7 @@ fn disorderly_story(edit rng: random.Rng, size: Int, crew_percent: Int) -> List<
     lag = rng.below(8) + if power_out and not is_crew { 6 } else { 0 }
     heard = hearing(power_out, now - lag * 10, now, if is_crew { "Unit {index}" } else { none })
     history.push(
-      if is_crew or rng.below(10) != 0 { heard } else { Heard { ..heard, seen: mistyped } }
+      if is_crew or rng.below(10) != 0 { heard } else { Heard.from_feed(mistyped, at(now), 5m) }
     )
   }
 
@@ -76,11 +76,12 @@ fn play(seed: Int, manner: Manner, check: fn(Evidence, Evidence)) {
       expect journal.evidence() == heard.added_to(before)
     }
 
-    outs = model.filter(other => other.by is not none and other.seen.power_out)
+    outs = model.filter(other => other.source() == :crew and other.seen.power_out)
     if rng.below(5) == 0 and rng.choice(outs) is some(mistake) {
       model.retain(other => other != mistake)
       journal.keep_only(model.filter_map(other => {
-        Report { region: "a", seen: other.seen, by: try other.by }
+        (seen, by) = try other.crew_report()
+        Report { region: "a", seen, by }
       }))
 
       check(journal.evidence(), slow_evidence(model))
@@ -91,7 +92,7 @@ fn play(seed: Int, manner: Manner, check: fn(Evidence, Evidence)) {
 fn slow_evidence(history: [Heard]) -> Evidence {
   var evidence = Evidence.new()
   for heard in history {
-    source: region.Source = if heard.by is none { :feed } else { :crew }
+    source: region.Source = if heard.crew_report() is none { :feed } else { :crew }
     evidence = evidence.after(heard.seen, source, heard.at, heard.freshness)
   }
 
@@ -143,7 +144,8 @@ fn expect_same_trouble(found: Evidence, expected: Evidence) {
 
 fn hearing(power_out: Bool, observed: Int, heard: Int, by: Text? = none) -> Heard {
   seen = Observation { power_out, observed_at: at(observed) }
-  Heard { seen, by, at: at(heard), freshness: 5m }
+  name = by else return Heard.from_feed(seen, at(heard), 5m)
+  Heard.from_crew(Report { region: "a", seen, by: name }, at(heard), 5m)
 }
 
 test "a slow feed's answer during a hold still pairs up with good service from before it" {

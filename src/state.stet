@@ -1,7 +1,8 @@
 // What the worker remembers from one round to the next, and how a round changes it.
 import bytes { Bytes }
 import ./crew { Report }
-import ./journal { Heard, Journal }
+import ./heard { Heard }
+import ./journal { Journal }
 import ./notice { Answer, Entry, Notice }
 import ./region { Evidence }
 
@@ -71,7 +72,7 @@ pub fn State.take_in(
     }
 
     @taken.add(report)
-    @hear(report.region, Heard { seen: report.seen, by: report.by, at: now, freshness })
+    @hear(report.region, Heard.from_crew(report, now, freshness))
   }
 }
 
@@ -229,7 +230,7 @@ pub fn State.close_round(edit self, answers: [Answer], now: Moment, freshness: D
     }
 
     seen = answer.seen else continue
-    @hear(answer.region, Heard { seen, by: none, at: now, freshness })
+    @hear(answer.region, Heard.from_feed(seen, now, freshness))
   }
 
   next = @last_sequence.checked_add(1) else panic("sequence numbers stay far below 2^63")
@@ -247,7 +248,7 @@ pub fn State.close_round(edit self, answers: [Answer], now: Moment, freshness: D
 fn State.hear(edit self, name: Str, heard: Heard) {
   before = @evidence(name)
   @regions[name] = heard.added_to(before)
-  if heard.by is not none or before.last_from_crew is not none or @journals.has(name) {
+  if heard.source() == :crew or before.last_from_crew is not none or @journals.has(name) {
     @journals.get_or_insert(name, Journal.new(before)).add(heard)
   }
 }
