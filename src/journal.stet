@@ -1,12 +1,14 @@
 // What a region has heard since its first crew report. Evidence keeps only the latest trouble, and
 // no good service during a hold, so a report is taken back by hearing all the rest again.
+//
+// This file records the steps and hears them again. Its parts choose which of the feed's answers to
+// keep, and read the journals of an older release.
+part journal/pruning, journal/upgrade
+
 import bytes { Bytes }
 import ./crew { Report }
 import ./heard { Heard }
 import ./region { Evidence, Observation, Status }
-
-// Only a feed whose dates go back and forth can need more answers than this between two reports.
-const max_answers = 12
 
 // Something that happened to a region. Hearing the rest again can't show what notices said of it.
 pub type Step =
@@ -37,39 +39,12 @@ pub type Journal {
   // What happened up to the last crew report or lapse, and the evidence that this leaves.
   past: List<Step> = [],
   after_past: Evidence,
-  // The feed's answers since then. Only the few that matter are kept.
+  // The feed's answers since then. Only those that a withdrawal may need are kept.
   answers: List<Heard> = [],
   // Whether the last notice had the region in service, with no crew report since.
   is_in_service: Bool,
 }
   claim every answer in @answers { answer.source() == :feed }
-
-pub Journal is Bytes {
-  version = 2
-
-  // What the notices said wasn't kept, so it's worked out from what each round heard. Nor were the
-  // answers that `parts_good_service` finds.
-  fn upgrade(take old: JournalV1) -> Journal {
-    _ = old.after_past  // Adding the rest again gives this.
-    var journal = Journal.new(old.start)
-    for round in without_doubtful_service(old.past + old.answers).chunks_by(heard => heard.at) {
-      for heard in round { journal.add(heard) }
-      journal.close_round(journal.evidence().status())
-    }
-
-    journal
-  }
-}
-
-type JournalV1 {
-  start: Evidence,
-  past: List<Heard> = [],
-  after_past: Evidence,
-  answers: List<Heard> = [],
-}
-  claim every answer in @answers { answer.source() == :feed }
-
-pub JournalV1 is Bytes
 
 pub fn Journal.new(start: Evidence) -> Journal {
   Journal { start, after_past: start, is_in_service: start.status() == :in_service }
@@ -77,13 +52,10 @@ pub fn Journal.new(start: Evidence) -> Journal {
 
 pub fn Journal.evidence(self) -> Evidence { after_answers(@after_past, @answers) }
 
+// journal/upgrade.stet runs this on older journals too, so read its warning before you change it.
 pub fn Journal.add(edit self, heard: Heard) {
   if heard.source() == :feed {
-    @answers = needed_answers(@answers + [heard], @after_past)
-    if @answers.size > max_answers {
-      @answers = needed_answers(without_doubtful_service(@answers), @after_past)
-    }
-
+    @answers = pruned(@answers + [heard], @after_past)
     return
   }
 
@@ -124,81 +96,6 @@ pub fn Journal.keep_only(edit self, remaining: [Report]) {
   older = remaining.filter(report => not journaled.has((report.seen, report.by)))
   @start = @start.with_only(older.map(report => report.seen))
   @after_past = replay(@start, @past)
-}
-
-// Drops each answer that the others make up for, both after `before` and with no crew report to
-// outweigh them. So a journal grows with the reports, and not with the rounds.
-fn needed_answers(take answers: List<Heard>, before: Evidence) -> List<Heard> {
-  // A mistyped date hides the answers after it, unless it has been moved already.
-  var starts: List<Evidence> = [before, Evidence.new()]
-  starts.push_unique(after_answers(before, answers).with_only_move())
-
-  outcomes = starts.map(start => (start, after_answers(start, answers)))
-  for index in reverse 0..answers.size {
-    if may_reach_back(answers, index) or parts_good_service(answers, index) { continue }
-
-    others = answers[..index] + answers[index + 1..]
-    if outcomes.all(((start, end)) => after_answers(start, others) == end) { answers = others }
-  }
-
-  answers
-}
-
-// Whether the answer may act on what came before a report, once that's withdrawn.
-fn may_reach_back(answers: [Heard], index: Int) -> Bool {
-  // The first two healthy observations may pair up with an earlier one.
-  first = answers.first_where(answer => answer.was_confirmation())?.seen
-  if index == answers.find_where(answer => answer.was_confirmation()) { return true }
-  if index == answers.find_where(answer => answer.was_confirmation() and answer.seen != first) {
-    return true
-  }
-
-  // Trouble may outdate a crew's, or show that earlier trouble or good service is too far ahead.
-  index == answers.find_max_by(answer => (answer.seen.power_out, answer.seen.observed_at))
-    or index == answers.find_max_by(
-      answer => (answer.believable_trouble() is not none, answer.seen.observed_at)
-    )
-    or index == answers.find_where(answer => answer.seen.power_out and answer.was_recent())
-    or index == answers.find_last_where(answer => answer.seen.power_out)
-}
-
-// Whether the answer is new trouble, which keeps the good service after it from pairing up with any
-// before it. Without it, such a pair could outweigh the next trouble.
-fn parts_good_service(answers: [Heard], index: Int) -> Bool {
-  require 0 <= index < answers.size
-
-  trouble = answers[index].believable_trouble() else return false
-  if find_trouble(answers[..index], trouble) is not none { return false }
-
-  rest = answers[index + 1..]
-  next = find_trouble(rest, trouble) else return false
-  has_service_after(rest[..next], rest[next].seen.observed_at)
-}
-
-fn find_trouble(answers: [Heard], since: Moment) -> Int? {
-  answers.find_where(answer => answer.believable_trouble() is some(at) and at >= since)
-}
-
-fn has_service_after(answers: [Heard], at: Moment) -> Bool {
-  answers.any(answer => answer.was_confirmation() and answer.seen.observed_at > at)
-}
-
-// Drops a feed's good service that's followed by older trouble. That errs towards an outage, and
-// leaves no answer for `parts_good_service` to keep.
-fn without_doubtful_service(history: [Heard]) -> List<Heard> {
-  var kept = List<Heard>()
-  for run in history.chunks_by(heard => heard.source() == :feed) {
-    for index, heard in run {
-      is_doubtful = heard.source() == :feed
-        and not heard.seen.power_out
-        and run[index..].any(
-          later => later.seen.power_out and later.seen.observed_at < heard.seen.observed_at
-        )
-      if not is_doubtful { kept.push(heard) }
-    }
-  }
-
-  kept
 }
 
 fn after_answers(start: Evidence, answers: [Heard]) -> Evidence {
