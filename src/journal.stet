@@ -13,7 +13,7 @@ import ./region { Evidence, Observation, Status }
 // Something that happened to a region. Hearing the rest again can't show what notices said of it.
 pub type Step =
   | heard(Heard)
-  // The last notice had it in service.
+  // The last notice before a crew report had it in service. See `Evidence.with_trouble_over`.
   | in_service
   // A withdrawal found its confirmations stale.
   | lapse(at: Moment, freshness: Duration)
@@ -41,7 +41,8 @@ pub type Journal {
   after_past: Evidence,
   // The feed's answers since then. Only those that a withdrawal may need are kept.
   answers: List<Heard> = [],
-  // Whether the last notice had the region in service, with no crew report since.
+  // Whether the last notice had the region in service, with no crew report since. It becomes a step
+  // only when a report comes, so that the rounds add none.
   is_in_service: Bool,
 }
   claim every answer in @answers { answer.source() == :feed }

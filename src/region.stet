@@ -1,15 +1,14 @@
 // The rule that decides whether one region has power, from what its feed and crews have reported.
+// `Evidence.after` is that rule. The parts have what crews, mistyped dates and withdrawals add to
+// it.
+part region/holds, region/moved_dates, region/withdrawals
+
 import bytes { Bytes }
 import json { Json }
 
 // How far a feed's or a crew's clock may run ahead of ours before its observations stop being
 // recent.
 pub const max_clock_skew = 10s
-
-// How far ahead the date on a report of trouble is believed. Without a limit, one mistyped year
-// would hold an outage for ever. It's generous, so that a feed whose clock runs fast still has its
-// reports compared in the order that it made them.
-pub const max_trouble_lead = 1h
 
 pub type Status = unknown | outage | in_service
 
@@ -26,11 +25,6 @@ pub fn is_recent(observed_at: Moment, now: Moment, freshness: Duration) -> Bool 
 
   -max_clock_skew <= now - observed_at <= freshness
 }
-
-// Trouble that was dated `from`, which was too far ahead, and now counts as dated `to`.
-pub data Move { from: Moment, to: Moment }
-
-pub Move is Bytes
 
 // All that has to be remembered of a region's observations. Each Moment is a time of observation.
 pub type Evidence {
@@ -49,8 +43,9 @@ pub type Evidence {
   pub readonly possible_trouble: Moment? = none,
   // The last trouble to be moved, which its feed may go on giving.
   pub readonly last_move: Move? = none,
-  // The region has been in service since `last_trouble` was first heard. So if a withdrawal leaves
-  // it without confirmations, it's unknown, and not an outage.
+  // Makes a region with no confirmations unknown, and not an outage. Only a journal sets it, for a
+  // withdrawal, so it stays false when a region is restored in the ordinary way. See
+  // `with_trouble_over`.
   pub readonly is_trouble_over: Bool = false,
 }
   claim if @last_healthy is some(healthy) and @last_trouble is some(trouble) { healthy > trouble }
@@ -94,32 +89,6 @@ pub spec fn Evidence.is_as_fresh_as(
     or before.status() == :in_service and not before.is_freshly_confirmed(now, freshness)
 }
 
-pub fn Evidence.is_held(self) -> Bool { @last_from_crew is some(last) and last.power_out }
-
-pub fn Evidence.is_held_by(self, seen: Observation) -> Bool {
-  seen.power_out and @last_from_crew == seen
-}
-
-// Whether the crew report that decides the hold is `seen`, or one that overrides it.
-pub spec fn Evidence.accounts_for(self, seen: Observation) -> Bool {
-  @last_from_crew is some(last)
-    and seen.observed_at <= last.observed_at
-    and if seen.power_out and seen.observed_at == last.observed_at { last.power_out }
-}
-
-// Whether a feed is giving the trouble that was moved once more, while it's still too far ahead.
-fn Evidence.has_moved(self, seen: Observation, source: Source, now: Moment) -> Bool {
-  source == :feed
-    and seen.power_out
-    and @last_move?.from == seen.observed_at
-    and seen.observed_at - now > max_trouble_lead
-}
-
-// Returns an Evidence that has heard nothing, but would recognize the same moved trouble.
-pub fn Evidence.with_only_move(self) -> Evidence {
-  Evidence { ..Evidence.new(), last_move: @last_move }
-}
-
 // Returns the evidence once `seen` has been heard from `source` at the time `now`.
 pub fn Evidence.after(
   self,
@@ -155,7 +124,7 @@ pub fn Evidence.after(
 
   // New trouble starts the count over, unless two later observations have already cleared it.
   claim if seen.power_out
-      and not @has_moved(seen, source, now)
+      and not @repeats_moved_date(seen, source, now)
       and (@last_trouble is none or @last_trouble is some(trouble) and seen.observed_at > trouble) {
     result.last_trouble == seen.observed_at
       and (result.status() == :outage and result.last_healthy is none
@@ -169,7 +138,9 @@ pub fn Evidence.after(
 
   // Trouble is only ever outweighed by two confirmations from between its own date and now. But
   // hearing again of trouble that's over leaves an unknown region as it is.
-  claim if seen.power_out and not @has_moved(seen, source, now) and result.status() != :outage {
+  claim if seen.power_out
+      and not @repeats_moved_date(seen, source, now)
+      and result.status() != :outage {
     (@status() == :in_service
         or @status() == :unknown and @is_trouble_over and not @is_after_trouble(seen.observed_at))
       and every kept in [@cleared_at, @last_healthy] {
@@ -236,7 +207,7 @@ pub fn Evidence.after(
   // A feed never clears a hold, and the report that lifts one doesn't restore service by itself.
   claim if @is_held() { result.status() == :outage }
 
-  if @has_moved(seen, source, now) { return self }
+  if @repeats_moved_date(seen, source, now) { return self }
 
   // A date that's far ahead may be right, and our clock slow. A recent report shows that it isn't.
   known = if is_recent(seen.observed_at, now, freshness) {
@@ -254,85 +225,30 @@ pub fn Evidence.after(
   }
 }
 
-pub fn Evidence.with_trouble_over(self) -> Evidence {
-  if @is_held() { self } else { Evidence { ..self, is_trouble_over: true } }
-}
+// ## Good service
 
-// Takes the region out of service unless both of its confirmations are still recent. The later one
-// can still pair up with the next.
-pub fn Evidence.without_stale_service(self, now: Moment, freshness: Duration) -> Evidence {
-  claim (result.status() == :in_service) == @is_freshly_confirmed(now, freshness)
+fn Evidence.after_healthy(
+  self,
+  at: Moment,
+  source: Source,
+  now: Moment,
+  freshness: Duration,
+) -> Evidence {
+  if @is_held() or not is_recent(at, now, freshness) or not @is_after_trouble(at) { return self }
+  if @possible_trouble is some(possible) and at <= possible { return self }
 
-  if @cleared_at is some(first)
-      and @last_healthy is some(second)
-      and first < second
-      and is_recent(first, now, freshness)
-      and is_recent(second, now, freshness) {
-    return self
+  recent = if @last_healthy is some(kept) and is_recent(kept, now, freshness) { kept } else { none }
+  healthy_source = if becomes_source(source, at, recent) { source } else { @healthy_source }
+  if recent is some(other) and other != at {
+    (earlier, later) = (min(other, at), max(other, at))
+
+    // The latest two are kept. One that's after both of these is from before the clock was set
+    // back.
+    cleared_at = if @cleared_at is some(kept) and earlier < kept < later { kept } else { earlier }
+    return Evidence { ..self, last_healthy: later, cleared_at, healthy_source }
   }
 
-  Evidence { ..self, cleared_at: none }
-}
-
-// Returns the evidence with no crew reports but `remaining`, as far as that can be told without a
-// journal. Good service that the others wiped out doesn't come back.
-pub fn Evidence.with_only(self, remaining: [Observation]) -> Evidence {
-  claim every seen in remaining { result.accounts_for(seen) }
-  claim if result.last_from_crew is some(last) { remaining.has(last) }
-
-  // It restores nothing, and lets no older good service count than before.
-  claim if result.status() == :in_service { @status() == :in_service }
-  claim every at: Moment {
-    if result.is_after_trouble(at) and result.is_after_possible_trouble(at) {
-      @is_after_trouble(at) and @is_after_possible_trouble(at)
-    }
-  }
-
-  last_out = latest_time(remaining, power_out: true)
-  last_on = latest_time(remaining, power_out: false)
-  unheld = Evidence {
-    ..self,
-    last_from_crew: last_on.map(observed_at => Observation { power_out: false, observed_at }),
-  }.with_crew_trouble_by(last_out)
-
-  observed_at = last_out else return unheld
-  seen = Observation { power_out: true, observed_at }
-  if not unheld.is_latest_from_crew(seen) { return unheld }
-  Evidence { ..unheld.started_over(observed_at, :crew), last_from_crew: seen }
-}
-
-fn latest_time(reports: [Observation], power_out: Bool) -> Moment? {
-  reports.filter(seen => seen.power_out == power_out).map(seen => seen.observed_at).max()
-}
-
-fn Evidence.with_crew_trouble_by(self, last_out: Moment?) -> Evidence {
-  proved require not @is_held()
-
-  trouble = @last_trouble else return self
-  if @trouble_source == :feed or last_out is some(at) and at >= trouble { return self }
-  Evidence {
-    ..self,
-    last_trouble: last_out,
-    possible_trouble: max(trouble, @possible_trouble else trouble),
-  }
-}
-
-fn Evidence.with_trouble_by(self, latest: Moment) -> Evidence {
-  Evidence {
-    ..self,
-    last_trouble: @last_trouble.map(at => min(at, latest)),
-    possible_trouble: @possible_trouble.map(at => min(at, latest)),
-    last_move: @last_move_by(latest),
-  }
-}
-
-fn Evidence.last_move_by(self, latest: Moment) -> Move? {
-  trouble = @last_trouble else return @last_move
-  if trouble <= latest { return @last_move }
-
-  // The same trouble is moved again if the clock is set back.
-  from = if @last_move is some(last) and last.to == trouble { last.from } else { trouble }
-  Move { from, to: latest }
+  Evidence { ..self, last_healthy: at, healthy_source }
 }
 
 fn Evidence.is_after_trouble(self, at: Moment) -> Bool {
@@ -340,35 +256,7 @@ fn Evidence.is_after_trouble(self, at: Moment) -> Bool {
   at > trouble
 }
 
-pub spec fn Evidence.is_after_possible_trouble(self, at: Moment) -> Bool {
-  if @possible_trouble is some(possible) { at > possible } else { true }
-}
-
-// This is so only once our clock has been set back.
-fn Evidence.has_future_confirmation(self, now: Moment) -> Bool {
-  @cleared_at is some(cleared) and cleared - now > max_clock_skew
-    or @last_healthy is some(healthy) and healthy - now > max_clock_skew
-}
-
-fn Evidence.is_latest_from_crew(self, seen: Observation) -> Bool {
-  last = @last_from_crew else return true
-  seen.observed_at > last.observed_at
-    or seen.observed_at == last.observed_at and seen.power_out and not last.power_out
-}
-
-// Places a hold or lifts one, and then counts the report like any other.
-fn Evidence.after_latest_from_crew(
-  self,
-  seen: Observation,
-  now: Moment,
-  freshness: Duration,
-) -> Evidence {
-  if seen.power_out {
-    return Evidence { ..@started_over(seen.observed_at, :crew), last_from_crew: seen }
-  }
-
-  Evidence { ..self, last_from_crew: seen }.after_healthy(seen.observed_at, :crew, now, freshness)
-}
+// ## Trouble
 
 fn Evidence.after_trouble(self, at: Moment, source: Source, now: Moment) -> Evidence {
   // The dates can't show that such a confirmation came after the trouble.
@@ -399,32 +287,16 @@ fn Evidence.started_over(self, trouble: Moment, source: Source) -> Evidence {
   }
 }
 
-fn Evidence.trouble_source_after(self, at: Moment, source: Source) -> Source {
-  if becomes_source(source, at, @last_trouble) { source } else { @trouble_source }
+// This is so only once our clock has been set back.
+fn Evidence.has_future_confirmation(self, now: Moment) -> Bool {
+  @cleared_at is some(cleared) and cleared - now > max_clock_skew
+    or @last_healthy is some(healthy) and healthy - now > max_clock_skew
 }
 
-fn Evidence.after_healthy(
-  self,
-  at: Moment,
-  source: Source,
-  now: Moment,
-  freshness: Duration,
-) -> Evidence {
-  if @is_held() or not is_recent(at, now, freshness) or not @is_after_trouble(at) { return self }
-  if @possible_trouble is some(possible) and at <= possible { return self }
+// ## Sources
 
-  recent = if @last_healthy is some(kept) and is_recent(kept, now, freshness) { kept } else { none }
-  healthy_source = if becomes_source(source, at, recent) { source } else { @healthy_source }
-  if recent is some(other) and other != at {
-    (earlier, later) = (min(other, at), max(other, at))
-
-    // The latest two are kept. One that's after both of these is from before the clock was set
-    // back.
-    cleared_at = if @cleared_at is some(kept) and earlier < kept < later { kept } else { earlier }
-    return Evidence { ..self, last_healthy: later, cleared_at, healthy_source }
-  }
-
-  Evidence { ..self, last_healthy: at, healthy_source }
+fn Evidence.trouble_source_after(self, at: Moment, source: Source) -> Source {
+  if becomes_source(source, at, @last_trouble) { source } else { @trouble_source }
 }
 
 // Whoever made the latest observation is its source. If both did, that's the feed.
