@@ -1,7 +1,6 @@
 // The rule that decides whether one region has power, from what its feed and crews have reported.
-// `Evidence.after` is that rule. The parts have what crews, mistyped dates and withdrawals add to
-// it.
-part region/holds, region/moved_dates, region/withdrawals
+// `Evidence.after` is that rule. The parts add holds, mistyped dates and withdrawals to it.
+part region/holds, region/moved_dates, region/withdrawals, region/claims
 
 import bytes { Bytes }
 import json { Json }
@@ -68,27 +67,6 @@ pub fn Evidence.status(self) -> Status {
   if @last_trouble is none or @is_trouble_over { :unknown } else { :outage }
 }
 
-// Whether the region is in service by two separate observations that are both still recent.
-pub spec fn Evidence.is_freshly_confirmed(self, now: Moment, freshness: Duration) -> Bool {
-  @cleared_at is some(first)
-    and @last_healthy is some(second)
-    and now.micros() - freshness.micros() <= first.micros()
-    and first < second
-    and second.micros() <= now.micros() + 10_000_000
-}
-
-// Whether the region is in service by recent observations, unless it was so by stale ones `before`.
-pub spec fn Evidence.is_as_fresh_as(
-  self,
-  before: Evidence,
-  now: Moment,
-  freshness: Duration,
-) -> Bool {
-  @status() != :in_service
-    or @is_freshly_confirmed(now, freshness)
-    or before.status() == :in_service and not before.is_freshly_confirmed(now, freshness)
-}
-
 // Returns the evidence once `seen` has been heard from `source` at the time `now`.
 pub fn Evidence.after(
   self,
@@ -109,103 +87,8 @@ pub fn Evidence.after(
         and @is_after_possible_trouble(seen.observed_at))
   }
 
+  // A region that it restores keeps those two. region/claims.stet has the other claims.
   claim result.is_as_fresh_as(self, now, freshness)
-
-  // A healthy observation that counts isn't thrown away, so restoration is always within reach.
-  claim if not seen.power_out
-      and not result.is_held()
-      and @is_after_possible_trouble(seen.observed_at)
-      and is_recent(seen.observed_at, now, freshness)
-      and (@last_trouble is none or @last_trouble is some(trouble) and seen.observed_at > trouble) {
-    result.last_healthy is some(kept)
-      and kept >= seen.observed_at
-      and is_recent(kept, now, freshness)
-  }
-
-  // New trouble starts the count over, unless two later observations have already cleared it.
-  claim if seen.power_out
-      and not @repeats_moved_date(seen, source, now)
-      and (@last_trouble is none or @last_trouble is some(trouble) and seen.observed_at > trouble) {
-    result.last_trouble == seen.observed_at
-      and (result.status() == :outage and result.last_healthy is none
-        or @cleared_at is some(cleared) and cleared > seen.observed_at)
-  }
-
-  // Once a feed's dates agree with our clock, no trouble holds its outage for over an hour more.
-  claim if is_recent(seen.observed_at, now, freshness) and result.last_trouble is some(trouble) {
-    trouble - now <= 1h
-  }
-
-  // Trouble is only ever outweighed by two confirmations from between its own date and now. But
-  // hearing again of trouble that's over leaves an unknown region as it is.
-  claim if seen.power_out
-      and not @repeats_moved_date(seen, source, now)
-      and result.status() != :outage {
-    (@status() == :in_service
-        or @status() == :unknown and @is_trouble_over and not @is_after_trouble(seen.observed_at))
-      and every kept in [@cleared_at, @last_healthy] {
-        if kept is some(at) { seen.observed_at < at and at - now <= 10s }
-      }
-  }
-
-  // A report that's old news changes nothing, so fetching one again can't undo a confirmation. But
-  // a feed that has seen the very same trouble becomes its source, and a crew's latest report
-  // always decides the hold.
-  claim if @last_trouble is some(trouble)
-      and not (source == :crew and @is_latest_from_crew(seen))
-      and seen.observed_at <= trouble
-      and trouble - now <= 1h
-      and (@possible_trouble else now) - now <= 1h
-      and [@cleared_at, @last_healthy].all(kept => (kept else now) - now <= 10s) {
-    is_same_trouble = source == :feed and seen.power_out and seen.observed_at == trouble
-    result == if is_same_trouble { Evidence { ..self, trouble_source: :feed } } else { self }
-  }
-
-  // Trouble that's moved is remembered by the date that it came with, until other trouble is moved.
-  claim result.last_move?.from
-    == if is_recent(seen.observed_at, now, freshness)
-        and @last_trouble is some(trouble)
-        and trouble - now > 1h
-        and trouble != @last_move?.to {
-          @last_trouble
-        } else {
-          @last_move?.from
-        }
-
-  // Fetching it again changes nothing while it's over an hour ahead.
-  claim if source == :feed
-      and seen.power_out
-      and @last_move?.from == seen.observed_at
-      and seen.observed_at - now > 1h {
-    result == self
-  }
-
-  // Only trouble takes a region out of service, however old its confirmations grow.
-  claim if @status() == :in_service and not seen.power_out { result.status() == :in_service }
-
-  // Until the clock is set back, nothing weakens a region's two confirmations but a hold, or
-  // trouble that's as late as one of them. So older reports, however many, leave it in service.
-  claim if @cleared_at is some(first)
-      and @last_healthy is some(second)
-      and first < second <= now + 10s
-      and not result.is_held()
-      and not (seen.power_out and seen.observed_at >= first) {
-    result.cleared_at is some(new_first)
-      and result.last_healthy is some(new_second)
-      and first <= new_first < new_second
-      and second <= new_second <= now + 10s
-  }
-
-  // Only a crew places or lifts a hold. Its latest report decides, and at equal times `out` wins.
-  claim result.last_from_crew == match @last_from_crew {
-    _ if source == :feed => @last_from_crew
-    some(last) if seen.observed_at < last.observed_at => last
-    some(last) if seen.observed_at == last.observed_at and last.power_out => last
-    else => seen
-  }
-
-  // A feed never clears a hold, and the report that lifts one doesn't restore service by itself.
-  claim if @is_held() { result.status() == :outage }
 
   if @repeats_moved_date(seen, source, now) { return self }
 
@@ -303,4 +186,27 @@ fn Evidence.trouble_source_after(self, at: Moment, source: Source) -> Source {
 fn becomes_source(source: Source, at: Moment, latest: Moment?) -> Bool {
   other = latest else return true
   at > other or at == other and source == :feed
+}
+
+// ## Terms for claims
+
+// Whether the region is in service by two separate observations that are both still recent.
+pub spec fn Evidence.is_freshly_confirmed(self, now: Moment, freshness: Duration) -> Bool {
+  @cleared_at is some(first)
+    and @last_healthy is some(second)
+    and now.micros() - freshness.micros() <= first.micros()
+    and first < second
+    and second.micros() <= now.micros() + 10_000_000
+}
+
+// Whether the region is in service by recent observations, unless it was so by stale ones `before`.
+pub spec fn Evidence.is_as_fresh_as(
+  self,
+  before: Evidence,
+  now: Moment,
+  freshness: Duration,
+) -> Bool {
+  @status() != :in_service
+    or @is_freshly_confirmed(now, freshness)
+    or before.status() == :in_service and not before.is_freshly_confirmed(now, freshness)
 }
