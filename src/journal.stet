@@ -90,8 +90,8 @@ pub fn Journal.keep_only(edit self, remaining: [Report]) {
     any report in remaining { report.seen == last }
   }
 
-  kept = Set.of(remaining.map(report => (report.seen, report.by)))
-  @past.retain(step => step.crew_report().map(report => kept.has(report)) else true)
+  standing = Set.of(remaining.map(report => (report.seen, report.by)))
+  @past.retain(step => step.crew_report().map(report => standing.has(report)) else true)
 
   journaled = Set.of(@past.filter_map(step => step.crew_report()))
   older = remaining.filter(report => not journaled.has((report.seen, report.by)))

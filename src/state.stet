@@ -141,6 +141,7 @@ pub fn State.withdraw(edit self, withdrawn: Set<Report>, now: Moment, freshness:
   }
 }
 
+// Works out a region's evidence again, with no crew reports but `remaining`.
 fn State.rebuild(edit self, name: Text, remaining: [Report], now: Moment, freshness: Duration) {
   proved require every report: Report {
     remaining.has(report) == (@taken.has(report) and report.region == name)
@@ -157,15 +158,15 @@ fn State.rebuild(edit self, name: Text, remaining: [Report], now: Moment, freshn
   }
 
   before = @evidence(name)
-  edit kept = @journals.get_or_insert(name, Journal.new(before))
-  kept.keep_only(remaining)
-  if before.status() != :in_service { kept.drop_stale_service(now, freshness) }
+  edit journal = @journals.get_or_insert(name, Journal.new(before))
+  journal.keep_only(remaining)
+  was_in_service = before.status() == :in_service
+  if not was_in_service { journal.drop_stale_service(now, freshness) }
 
   // A region that's in service stays so, even if it wouldn't have been without the report.
-  rebuilt = kept.evidence()
-  is_kept =
-    before.status() == :in_service and rebuilt.status() != :in_service and not rebuilt.is_held()
-  @regions[name] = if is_kept { before } else { rebuilt }
+  rebuilt = journal.evidence()
+  keeps_its_status = was_in_service and rebuilt.status() != :in_service and not rebuilt.is_held()
+  @regions[name] = if keeps_its_status { before } else { rebuilt }
 }
 
 // Takes in a round's answers, which has one for each region, and returns the notice for them.
@@ -239,7 +240,7 @@ pub fn State.close_round(edit self, answers: [Answer], now: Moment, freshness: D
   @last_sequence = max(next, now.ms())
   entries = answers.map(answer => Entry.of(answer, @evidence(answer.region), now, freshness))
   for entry in entries {
-    if edit @journals.get(entry.name) is some(kept) { kept.close_round(entry.status) }
+    if edit @journals.get(entry.name) is some(journal) { journal.close_round(entry.status) }
   }
 
   Notice.of(@last_sequence, now, entries)
@@ -248,10 +249,22 @@ pub fn State.close_round(edit self, answers: [Answer], now: Moment, freshness: D
 fn State.hear(edit self, name: Str, heard: Heard) {
   before = @evidence(name)
   @regions[name] = heard.added_to(before)
-  if heard.source() == :crew or before.last_from_crew is not none or @journals.has(name) {
+  if @needs_journal(name, before, heard) {
     @journals.get_or_insert(name, Journal.new(before)).add(heard)
   }
 }
+
+// A journal is only for withdrawals, so a region needs none until it has had a crew report.
+fn State.needs_journal(self, name: Str, before: Evidence, heard: Heard) -> Bool {
+  heard.source() == :crew
+    // A release that kept no journals may have taken one in, and that can still be withdrawn.
+    or before.last_from_crew is not none
+    // Even if every report has been withdrawn, a journal goes on. The next withdrawal rebuilds the
+    // region from it, so it mustn't have missed an answer.
+    or @journals.has(name)
+}
+
+// ## Terms for claims
 
 spec fn State.has_taken_any(self, reports: Set<Report>, name: Text) -> Bool {
   any report: Report {
