@@ -3,6 +3,7 @@ import error
 import io
 import ./config { Witness }
 import ./crew { Refusal, Report, Reports }
+import ./exit
 import ./report_file
 import ./state { State }
 import ./state_folder
@@ -20,11 +21,8 @@ pub fn report(folder: Path, region: Str, word: Str, witness: Witness) -> u8 {
   // What's refused isn't recorded.
   claim if result == 2 { report_file.record never called }
 
-  entered = read_report(region, word, witness) catch e { return io.report(2, "outage-notice: {e}") }
-  recorded = report_file.record(folder, entered) catch e {
-    return io.report(1, "outage-notice: {e}")
-  }
-
+  entered = read_report(region, word, witness) catch e { return exit.refused("{e}") }
+  recorded = report_file.record(folder, entered) catch e { return exit.failed("{e}") }
   Console.print(recorded.line())
   0
 }
@@ -51,7 +49,7 @@ pub fn withdraw(folder: Path, typed_number: Str) -> u8 {
   recorded = report_file.withdraw(folder, number) catch e {
     return match e {
       Refusal(refusal) => refuse(typed_number, refusal)
-      else => io.report(1, "outage-notice: {e}")
+      else => exit.failed("{e}")
     }
   }
 
@@ -60,15 +58,15 @@ pub fn withdraw(folder: Path, typed_number: Str) -> u8 {
 }
 
 fn refuse(number: Str, refusal: Refusal) -> u8 {
-  io.report(2, "outage-notice: can't withdraw {number}: {refusal.message}")
+  exit.refused("can't withdraw {number}: {refusal.message}")
 }
 
 pub fn list(folder: Path) -> u8 {
   claim never uses files except [files.read, io.sync]
 
   // Loading the reports syncs the folder, so the state that was read before that is durable too.
-  saved = state_folder.last_saved(folder) catch e { return io.report(1, "outage-notice: {e}") }
-  reports = report_file.load(folder) catch e { return io.report(1, "outage-notice: {e}") }
+  saved = state_folder.last_saved(folder) catch e { return exit.failed("{e}") }
+  reports = report_file.load(folder) catch e { return exit.failed("{e}") }
   for line in listing(reports, saved) { Console.print(line) }
   0
 }

@@ -9,13 +9,13 @@ must only panic explicitly
 import cli
 import client
 import exec
-import io
 import net
 import serving
 import sockets
 import web
 import ./config { Options }
 import ./desk
+import ./exit
 import ./publisher { Publisher }
 import ./state { State }
 import ./state_folder { StateFolder }
@@ -72,12 +72,12 @@ fn close_log() {
 
 fn run_worker(options: Options) -> u8 {
   state_path = options.state?.path() else return cli.report(
-    cli.invalid("outage-notice", "too few arguments for REGIONS STATE: expected 2")
+    cli.invalid(exit.program_name, "too few arguments for REGIONS STATE: expected 2")
   )
-  worker = configure(options) catch e { return io.report(2, "outage-notice: {e}") }
-  folder = StateFolder.open(state_path) catch e { return io.report(1, "outage-notice: {e}") }
+  worker = configure(options) catch e { return exit.refused("{e}") }
+  folder = StateFolder.open(state_path) catch e { return exit.failed("{e}") }
 
-  var state = folder.load() catch e { return io.report(1, "outage-notice: {e}") }
+  var state = folder.load() catch e { return exit.failed("{e}") }
 
   // From here on, a log that isn't being read loses lines, and doesn't block the worker.
   _serving = serving.begin()
@@ -92,7 +92,7 @@ fn run_worker(options: Options) -> u8 {
 }
 
 fn main() -> u8 {
-  options = cli.read<Options>("outage-notice") catch e { return cli.report(e) }
+  options = cli.read<Options>(exit.program_name) catch e { return cli.report(e) }
   match options.command {
     none => run_worker(options)
     some(:report(_, state, region, word, witness)) =>
