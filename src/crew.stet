@@ -45,13 +45,6 @@ pub fn Report.parse(region_name: Str, word: Str, at: Str, by: Str, now: Moment) 
 // A report as it stands in the record.
 pub data Recorded { number: Int, report: Report, is_withdrawn: Bool }
 
-pub fn Recorded.line(self) -> Text {
-  word = if @report.seen.power_out { "out" } else { "on" }
-  at = time.format(@report.seen.observed_at)
-  mark = if @is_withdrawn { " (withdrawn)" } else { "" }
-  "{@number}: {@report.region} {word} at {at} by {@report.by}{mark}"
-}
-
 // Why a report can't be withdrawn.
 pub table Refusal | message: LogLine {
   unknown_number  | "no report has that number"

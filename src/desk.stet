@@ -1,8 +1,9 @@
 // The desk's commands. Each returns its exit code.
 import error
 import io
+import time
 import ./config { Witness }
-import ./crew { Refusal, Report, Reports }
+import ./crew { Recorded, Refusal, Report, Reports }
 import ./exit
 import ./report_file
 import ./state { State }
@@ -14,7 +15,7 @@ pub fn report(folder: Path, region: Str, word: Str, witness: Witness) -> u8 {
   // A line is printed only for a report that has been stored, and has the number that it was given.
   claim before Console.print(line) {
     any report_file.record(_, stored) returned recorded {
-      recorded.report == stored and line == recorded.line()
+      recorded.report == stored and line == receipt(recorded)
     }
   }
 
@@ -23,7 +24,7 @@ pub fn report(folder: Path, region: Str, word: Str, witness: Witness) -> u8 {
 
   entered = read_report(region, word, witness) catch e { return exit.refused("{e}") }
   recorded = report_file.record(folder, entered) catch e { return exit.failed("{e}") }
-  Console.print(recorded.line())
+  Console.print(receipt(recorded))
   0
 }
 
@@ -41,7 +42,7 @@ pub fn withdraw(folder: Path, typed_number: Str) -> u8 {
   // A line is printed only once the withdrawal has been stored.
   claim before Console.print(line) {
     any report_file.withdraw(_, number) returned recorded {
-      typed_number.to_int() == number and line == recorded.line()
+      typed_number.to_int() == number and line == receipt(recorded)
     }
   }
 
@@ -53,7 +54,7 @@ pub fn withdraw(folder: Path, typed_number: Str) -> u8 {
     }
   }
 
-  Console.print(recorded.line())
+  Console.print(receipt(recorded))
   0
 }
 
@@ -71,22 +72,41 @@ pub fn list(folder: Path) -> u8 {
   0
 }
 
+// ## The lines that they print
+
+// A line ends with at most one of these.
+type Mark = withdrawn | waiting | holding
+
+// `report` and `withdraw` don't read the state, so they can't tell what's waiting or holding.
+fn receipt(recorded: Recorded) -> Text {
+  marked_line(recorded, if recorded.is_withdrawn { :withdrawn } else { none })
+}
+
 fn listing(reports: Reports, saved: State) -> List<Text> {
   // Several crews may have seen the trouble that holds a region. The first to be recorded holds it.
   var held = Set<Text>(), lines = List<Text>()
   for index, entered in reports.all {
     recorded = reports.numbered(index + 1)
-    line = recorded.line()
-    if recorded.is_withdrawn {
-      lines.push(line)
+    mark: Mark? = if recorded.is_withdrawn {
+      :withdrawn
     } else if not saved.has_taken(entered) {
-      lines.push("{line} (waiting)")
+      :waiting
     } else if saved.evidence(entered.region).is_held_by(entered.seen) and held.add(entered.region) {
-      lines.push("{line} (holding)")
+      :holding
     } else {
-      lines.push(line)
+      none
     }
+
+    lines.push(marked_line(recorded, mark))
   }
 
   lines
+}
+
+fn marked_line(recorded: Recorded, mark: Mark?) -> Text {
+  entered = recorded.report
+  word = if entered.seen.power_out { "out" } else { "on" }
+  at = time.format(entered.seen.observed_at)
+  line = "{recorded.number}: {entered.region} {word} at {at} by {entered.by}"
+  if mark is some(shown) { "{line} ({shown.name})" } else { line }
 }
