@@ -81,6 +81,8 @@ pub fn load_feeds() -> FeedList {
   FeedList { all: feeds }
 }
 
+// This reads the command line again, since main can't pass the path in. The worker may call the
+// URLs in a file only if that's read inside `settings.load`, whose function can't capture anything.
 fn regions_path() -> Path {
   options = cli.given<Options>()
   if options.command is some(:report(regions, _, _, _, _)) { return regions.path() }

@@ -1,5 +1,8 @@
-// How every call to a feed or to the publisher connects.
+// How every call to a feed or to the publisher connects, and how long it waits to try again.
 import web
+
+pub const first_retry_delay = 250ms
+pub const max_retry_delay = 2s
 
 // `time_limit` is the whole call's.
 pub fn network(time_limit: Duration) -> web.Network {

@@ -4,9 +4,6 @@ import web
 import ./connections
 import ./region { Observation }
 
-const first_retry_delay = 250ms
-const max_retry_delay = 2s
-
 // An observation is under 100 bytes, so this leaves plenty of room for fields that we don't read.
 const max_reply_bytes = 64 * 1024
 
@@ -48,7 +45,8 @@ pub fn Feed.ask(self) -> Observation {
 
   // An attempt may take all the time that's left, so a feed that's merely slow is still heard.
   api = web.Client { ..@api, timeout: forever, network: connections.network(forever) }
-  var retries = backoff.Backoff.new(Int.max_value(), first_retry_delay, max_retry_delay)
+  var retries =
+    backoff.Backoff.new(Int.max_value(), connections.first_retry_delay, connections.max_retry_delay)
   loop {
     return api.request("/", call).parse_json<Observation>() catch e {
       if retries.wait(at_least: e.wait()) { continue }

@@ -95,7 +95,8 @@ fn main() -> u8 {
   options = cli.read<Options>(exit.program_name) catch e { return cli.report(e) }
   match options.command {
     none => run_worker(options)
-    some(:report(_, state, region, word, witness)) =>
+    // `config.load_feeds` has to get the regions operand for itself.
+    some(:report(_regions, state, region, word, witness)) =>
       desk.report(state.path(), region, word, witness)
     some(:withdraw(state, number)) => desk.withdraw(state.path(), number)
     some(:reports(state)) => desk.list(state.path())

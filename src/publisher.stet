@@ -26,8 +26,8 @@ pub fn Publisher.publish(self, issued: Notice, deadline: Duration) {
   retry = web.Retry {
     max_attempts: Int.max_value(),
     statuses: [408, 429, 500, 502, 503, 504],
-    first_delay: 250ms,
-    max_delay: 2s,
+    first_delay: connections.first_retry_delay,
+    max_delay: connections.max_retry_delay,
     time_limit: deadline,
     budget: false,
   }
