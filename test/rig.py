@@ -97,6 +97,10 @@ class Service:
     async def on_feed(self, call):
         return observation(power_out=True)
 
+    def forget_notices(self):
+        while not self.notices.empty():
+            self.notices.get()
+
     # Returns a feed for each region, whose path is the region's name.
     def feeds(self, regions):
         return {name: f"{self.url}/{name}" for name in regions}
