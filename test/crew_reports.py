@@ -2,50 +2,24 @@
 # Runs hundreds of the desk's commands at once beside the built worker, whose feeds all report good
 # service. Some commands are killed, and one is frozen in its turn to write.
 import concurrent.futures
-import datetime
-import http.server
-import json
 import os
 import pathlib
-import queue
 import signal
 import subprocess
-import threading
 import time
 
-PROGRAM = os.environ["PROGRAM"]
+import rig
+from rig import PROGRAM, now
+
 INTERVAL, DEADLINE = 1, 0.5
 REGIONS = [f"region-{number}" for number in range(20)]
 CREWS = [f"Unit {number}" for number in range(10)]
 OUT_AT = "2025-12-20T08:00:00.000Z"
 
-notices = queue.Queue()
 
-
-def now():
-    return datetime.datetime.now(datetime.timezone.utc).isoformat()
-
-
-class Services(http.server.BaseHTTPRequestHandler):
-    def do_GET(self):
-        self.reply(json.dumps({"power_out": False, "observed_at": now()}).encode())
-
-    def do_PUT(self):
-        notices.put(json.loads(self.rfile.read(int(self.headers["Content-Length"]))))
-        self.reply(b"")
-
-    def reply(self, body):
-        self.send_response(200)
-        self.send_header("Content-Length", str(len(body)))
-        self.end_headers()
-        self.wfile.write(body)
-
-    def log_message(self, *_):
-        pass
-
-
-class Server(http.server.ThreadingHTTPServer):
-    request_queue_size = 128
+class GoodService(rig.Service):
+    async def on_feed(self, call):
+        return rig.observation(power_out=False)
 
 
 def start_report(region, word, at, by):
@@ -88,10 +62,9 @@ def listing():
 
 # Returns the notice of a round that began after this call.
 def next_notice():
-    while not notices.empty():
-        notices.get()
-    notices.get(timeout=10)
-    return notices.get(timeout=10)
+    service.forget_notices()
+    service.notices.get(timeout=10)
+    return service.notices.get(timeout=10)
 
 
 def hidden_files():
@@ -112,27 +85,15 @@ def freeze_a_writer():
     raise AssertionError("no command was caught as it wrote")
 
 
-server = Server(("127.0.0.1", int(os.environ["PORT"])), Services)
-threading.Thread(target=server.serve_forever, daemon=True).start()
-url = f"http://127.0.0.1:{server.server_port}"
-regions = [{"name": name, "feed": f"{url}/{name}"} for name in REGIONS]
-pathlib.Path("regions.json").write_text(json.dumps(regions))
-
-settings = {"PUBLISHER_URL": f"{url}/notice", "PUBLISHER_TOKEN": "placeholder-token"}
-timing = ["--interval", f"{INTERVAL}s", "--deadline", f"{DEADLINE}s"]
-worker = subprocess.Popen(
-    [PROGRAM, "regions.json", "state", *timing], env={**os.environ, **settings}
-)
-frozen = None
-try:
-    notices.get(timeout=10)
+service = GoodService()
+with rig.running_worker(service.feeds(REGIONS), service, DEADLINE, INTERVAL) as worker:
+    service.notices.get(timeout=10)
     told = [(region, crew) for crew in CREWS for region in REGIONS]
     with concurrent.futures.ThreadPoolExecutor(50) as pool:
         lines = list(pool.map(report_twice, range(len(told)), *zip(*told)))
 
     # Every region is held, by the first of its reports to be recorded.
-    entries = next_notice()["regions"]
-    found = [(entry["status"], entry["as_of"], entry["source"]) for entry in entries]
+    found = rig.entries(next_notice(), "status", "as_of", "source")
     assert found == [("outage", OUT_AT, "crew")] * len(REGIONS), found
     expected, held = [], set()
     for number, line in enumerate(sorted(lines, key=lambda line: int(line.split(":")[0])), 1):
@@ -164,16 +125,14 @@ try:
     withdraw(kept)
 
     frozen = freeze_a_writer()
-    next_notice()
-    assert next_notice()["status"] == "in_service"
-    assert not any("(holding)" in line for line in listing())
-    worker.terminate()
-    assert worker.wait(timeout=2) == 0
+    try:
+        next_notice()
+        assert next_notice()["status"] == "in_service"
+        assert not any("(holding)" in line for line in listing())
+        rig.expect_prompt_stop(worker)
 
-    frozen.send_signal(signal.SIGCONT)
-    line = frozen.communicate()[0].rstrip("\n")
-    assert frozen.returncode == 0 and listing()[-1] == f"{line} (waiting)"
-finally:
-    worker.kill()
-    if frozen:
+        frozen.send_signal(signal.SIGCONT)
+        line = frozen.communicate()[0].rstrip("\n")
+        assert frozen.returncode == 0 and listing()[-1] == f"{line} (waiting)"
+    finally:
         frozen.kill()
