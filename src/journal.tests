@@ -1,6 +1,9 @@
+// Plays random stories on a journal, and on a slow model that keeps every answer. The plain cases
+// are in journal/pruning.tests.
 import random
+import ./samples { at, crew, feed, mistyped, on, out, report }
 
-fn at(seconds: Int) -> Moment { Moment.from_seconds(1_800_000_000 + seconds) }
+// ## The stories
 
 // How a story's feed and clock behave. An orderly feed may lag, repeat itself or be silent for
 // long, but its dates never go back. A mistyping one is orderly, but often gives one `out` with a
@@ -8,34 +11,32 @@ fn at(seconds: Int) -> Moment { Moment.from_seconds(1_800_000_000 + seconds) }
 // recent. In a wild story the dates go back, or are hours ahead, and so is the clock.
 type Manner = orderly | mistyping | disorderly | wild
 
-const mistyped = Observation { power_out: true, observed_at: at(2_000_000_000) }
-
 // Times are multiples of 10 seconds, so that many are equal.
 fn story(edit rng: random.Rng, manner: Manner, size: Int, crew_percent: Int) -> List<Heard> {
   if manner == :disorderly { return disorderly_story(edit rng, size, crew_percent) }
 
   var history = List<Heard>(), now = 0
-  var from_feed = Observation { power_out: true, observed_at: at(-600) }
+  var from_feed = out(-600)
   for index in 0..size {
     now += if rng.below(8) == 0 { 400 } else { 30 }
     if manner == :wild and rng.below(40) == 0 { now -= 7200 }
     if manner == :mistyping and rng.below(12) == 0 { now += 3000 }
 
     lag = if rng.below(4) == 0 { rng.below(50) } else { rng.below(6) }
-    date = at(now + 10 - lag * 10)
+    date = now + 10 - lag * 10
     if rng.below(100) < crew_percent {
-      seen = Observation { power_out: rng.below(2) == 0, observed_at: date }
-      history.push(Heard.from_crew(Report { region: "a", seen, by: "Unit {index}" }, at(now), 5m))
+      seen = if rng.below(2) == 0 { out(date) } else { on(date) }
+      history.push(crew(seen, heard: now, by: "Unit {index}"))
       continue
     }
 
-    if manner == :wild or date > from_feed.observed_at {
-      lead = if manner == :wild and rng.below(20) == 0 { 2h } else { 0s }
-      from_feed = Observation { power_out: rng.below(4) == 0, observed_at: date + lead }
+    if manner == :wild or at(date) > from_feed.observed_at {
+      lead = if manner == :wild and rng.below(20) == 0 { 7200 } else { 0 }
+      from_feed = if rng.below(4) == 0 { out(date + lead) } else { on(date + lead) }
     }
 
     seen = if manner == :mistyping and rng.below(4) == 0 { mistyped } else { from_feed }
-    history.push(Heard.from_feed(seen, at(now), 5m))
+    history.push(feed(seen, heard: now))
   }
 
   history
@@ -44,23 +45,25 @@ fn story(edit rng: random.Rng, manner: Manner, size: Int, crew_percent: Int) -> 
 // Trouble tends to be older than the good service around it, so that it matters which came first.
 fn disorderly_story(edit rng: random.Rng, size: Int, crew_percent: Int) -> List<Heard> {
   var history = List<Heard>(), now = 3700
-  if rng.below(2) == 0 {
-    history = [Heard.from_feed(mistyped, at(0), 5m), hearing(false, 0, 0)]
-  }
+  if rng.below(2) == 0 { history = [feed(mistyped, heard: 0), feed(on(0))] }
 
   for index in 0..size {
     now += 10
     is_crew = rng.below(200) < crew_percent
     power_out = rng.below(if is_crew { 4 } else { 2 }) != 0
     lag = rng.below(8) + if power_out and not is_crew { 6 } else { 0 }
-    heard = hearing(power_out, now - lag * 10, now, if is_crew { "Unit {index}" } else { none })
-    history.push(
-      if is_crew or rng.below(10) != 0 { heard } else { Heard.from_feed(mistyped, at(now), 5m) }
-    )
+    seen = if power_out { out(now - lag * 10) } else { on(now - lag * 10) }
+    if is_crew {
+      history.push(crew(seen, heard: now, by: "Unit {index}"))
+    } else {
+      history.push(feed(if rng.below(10) == 0 { mistyped } else { seen }, heard: now))
+    }
   }
 
   history
 }
+
+// ## The model
 
 // Plays a story, and now and then withdraws an `out`. After each withdrawal, `check` gets the
 // journal's evidence, and that of a model which forgets nothing and never heard those reports.
@@ -81,7 +84,7 @@ fn play(seed: Int, manner: Manner, check: fn(Evidence, Evidence)) {
       model.retain(other => other != mistake)
       journal.keep_only(model.filter_map(other => {
         (seen, by) = try other.crew_report()
-        Report { region: "a", seen, by }
+        report("a", seen, by)
       }))
 
       check(journal.evidence(), slow_evidence(model))
@@ -140,76 +143,4 @@ fn expect_same_trouble(found: Evidence, expected: Evidence) {
   expect found.last_trouble == expected.last_trouble
   expect found.trouble_source == expected.trouble_source
   expect found.last_from_crew == expected.last_from_crew
-}
-
-fn hearing(power_out: Bool, observed: Int, heard: Int, by: Text? = none) -> Heard {
-  seen = Observation { power_out, observed_at: at(observed) }
-  name = by else return Heard.from_feed(seen, at(heard), 5m)
-  Heard.from_crew(Report { region: "a", seen, by: name }, at(heard), 5m)
-}
-
-test "a slow feed's answer during a hold still pairs up with good service from before it" {
-  var journal = Journal.new(Evidence.new())
-  journal.add(hearing(false, 650, 640, "Ann"))
-  journal.add(hearing(true, 650, 670, "Bo"))
-  for (observed, heard) in [(400, 700), (710, 730), (1110, 1130)] {
-    journal.add(hearing(false, observed, heard))
-  }
-
-  journal.keep_only([Report { region: "a", seen: hearing(false, 650, 640).seen, by: "Ann" }])
-  expect journal.evidence().cleared_at == at(650)
-}
-
-test "trouble that's heard during a hold, after the clock is set back, outlasts the withdrawal" {
-  var journal = Journal.new(Evidence.new())
-  journal.add(hearing(false, 460, 460))
-  journal.add(hearing(true, 530, 550, "Ann"))
-  journal.add(hearing(false, 580, 580))
-  journal.add(hearing(true, 430, 610))
-  journal.add(hearing(false, -6630, -6530))
-  journal.add(hearing(true, -6510, -6470))
-  journal.keep_only([])
-  expect journal.evidence().status() == :outage
-}
-
-test "the feed's latest trouble is still the source, once a clock that's set back has capped it" {
-  var journal = Journal.new(Evidence.new())
-  journal.add(hearing(true, 20, 20, "Ann"))
-  journal.add(hearing(true, 40, 40, "Bo"))
-  journal.add(hearing(true, 10, 60))
-  journal.add(hearing(true, 30, 90))
-  journal.add(hearing(true, 0, 120))
-  journal.add(hearing(false, -7200, -7200))
-  journal.keep_only([Report { region: "a", seen: hearing(true, 20, 20).seen, by: "Ann" }])
-  expect journal.evidence().trouble_source == :feed
-}
-
-test "real trouble between two mistyped dates outlasts a withdrawal" {
-  var journal = Journal.new(Evidence.new())
-  journal.add(hearing(true, 2_000_000_000, 0))
-  journal.add(hearing(true, 0, 10, "Ann"))
-  for (observed, heard) in [(1_999_999_999, 20), (30, 30), (4000, 4000), (2_000_000_000, 4030)] {
-    journal.add(hearing(true, observed, heard))
-  }
-
-  journal.keep_only([])
-  expect journal.evidence().last_trouble == at(4000)
-}
-
-test "a journal doesn't grow with a feed that takes turns at good service and older trouble" {
-  confirmations = [hearing(false, -10, 0), hearing(false, 0, 0)]
-  var journal = Journal.new(slow_evidence(confirmations))
-  for now in 0..3000 by 10 {
-    journal.add(hearing(false, now, now))
-    journal.add(hearing(true, now - 30, now))
-    expect journal.answers.size <= 12
-  }
-}
-
-test "a journal doesn't grow with the rounds" {
-  var rng = random.new(1), journal = Journal.new(Evidence.new())
-  for heard in story(edit rng, each(Manner.all), 50_000, 0) {
-    journal.add(heard)
-    expect journal.answers.size <= 12 and journal.past.is_empty()
-  }
 }

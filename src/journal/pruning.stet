@@ -16,8 +16,8 @@
 // The first two need only a few answers. The third can need any number, so `pruned` has a limit,
 // and past that it gives up good service and never trouble.
 //
-// This is an argument and not a proof. The tests compare a journal with a model that keeps every
-// answer. If Evidence comes to keep something more, it may need another trial or role.
+// This is an argument and not a proof. journal.tests compares a journal with a model that keeps
+// every answer. If Evidence comes to keep something more, it may need another trial or role.
 part of journal
 
 // Only a feed whose dates go back and forth can need more answers than this.
