@@ -3,7 +3,7 @@
 // Warning: the upgrade isn't frozen. It runs today's `Journal.add`, and so today's pruning and
 // `Evidence.after`. A change to any of those also changes what an old state folder means, and
 // `stet check` then refuses it as `old-bytes`. Accept that with `Journal:same` only once you're
-// sure that old journals read as they should. The tests of older states open two of them.
+// sure that old journals read as they should. state/older_releases.tests opens two of them.
 part of journal
 
 pub Journal is Bytes {
