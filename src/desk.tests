@@ -1,4 +1,4 @@
-// These tests run the desk's commands with no worker. Those with one are in main.tests.
+// These tests run the desk's commands with no worker. Those with one are in scenarios/.
 import codec
 import sim
 import server/scenarios {
