@@ -1,26 +1,47 @@
 # outage-notice
-A worker that keeps one public power outage notice current. In each round it asks every region's
-feed at once, retries failures until a deadline, and sends one combined notice to a publishing
-service. It declares service restored only after two fresh confirmations. The desk can also enter
-what crews report, and withdraw a mistaken outage. NOTES.md has the rules that must always hold.
+This program keeps a power company's public outage notice current during a storm. The communications
+desk leaves it running as a worker. In each round it asks every region's status feed at once,
+retries failures until a deadline, and sends one combined notice to a publishing service.
 
-## Running it
-Build it with `stet release -o out/outage-notice`, and ship the whole of out/. Then:
+It declares a region's service restored only after two confirmations. Those are separate
+observations of good service, both recent and both later than the last report of trouble. The desk
+can also enter what crews report, and withdraw a mistaken outage. NOTES.md has the rules that must
+always hold.
+
+## Trying it
+Run this from the project's top folder. It needs Stet and Python 3. demo/services.py stands in for
+the publishing service and for two feeds, of which North reports an outage and Coast good service.
 
 ```sh
-cat > regions.json <<'END'
-[
-  {"name": "North", "feed": "https://north.example/status"},
-  {"name": "Coast", "feed": "https://coast.example/status"}
-]
-END
-export PUBLISHER_URL=https://news.example/outage-notice PUBLISHER_TOKEN=your-token
-out/outage-notice regions.json data
+stet build
+python3 demo/services.py & services=$!
+export PUBLISHER_URL=http://127.0.0.1:8750/notice PUBLISHER_TOKEN=demo
+tmp/main demo/regions.json tmp/demo --interval 4s --deadline 2s & worker=$!
+sleep 6
+kill $worker $services
 ```
 
+Between the worker's log lines you'll see two notices like these. Coast is `unknown` until its
+second confirmation. To see that again, remove the folder tmp/demo, where the worker keeps its
+state.
+
+```text
+Notice at 2027-01-15T08:00:00.160725Z: outage
+  North: outage
+  Coast: unknown (unconfirmed)
+Notice at 2027-01-15T08:00:04.002074Z: outage
+  North: outage
+  Coast: in_service
+```
+
+## Running it
+Build it with `stet release -o out/outage-notice`, and ship the whole of out/. List your regions in
+a file like demo/regions.json, where each has a `name` and the http or https URL of its `feed`. Set
+PUBLISHER_URL, which has to be https or on this machine, and PUBLISHER_TOKEN. Then start one worker
+for each notice, as `out/outage-notice regions.json data`.
+
 The worker keeps its state in the folder that you name, here `data`. Keep that folder between runs,
-since it's how outages are remembered, and keep the regions file outside it. PUBLISHER_URL has to be
-https, or on this machine. Run just one worker for each notice.
+since it's how outages are remembered, and keep the regions file outside it.
 
 Every feed may hang at once, so the hard limit on open files (`ulimit -Hn`) has to be at least 64,
 plus 5 for each feed, or 1 if its URL has a numeric address. With fewer, the worker exits with 2 and
@@ -40,13 +61,15 @@ To start again after a damaged state, remove only the folder's file `state`. The
 aren't withdrawn are then taken in afresh, which brings their holds back.
 
 ## Crew reports
+The desk has three commands. These go on from the example above.
+
 ```console
-$ out/outage-notice report regions.json data North out --at 2025-12-20T08:00:00Z --by 'Unit 7'
-1: North out at 2025-12-20T08:00:00.000Z by Unit 7
-$ out/outage-notice reports data
-1: North out at 2025-12-20T08:00:00.000Z by Unit 7 (waiting)
-$ out/outage-notice withdraw data 1
-1: North out at 2025-12-20T08:00:00.000Z by Unit 7 (withdrawn)
+$ tmp/main report demo/regions.json tmp/demo Coast out --at 2025-12-20T08:00:00Z --by 'Unit 7'
+1: Coast out at 2025-12-20T08:00:00.000Z by Unit 7
+$ tmp/main reports tmp/demo
+1: Coast out at 2025-12-20T08:00:00.000Z by Unit 7 (waiting)
+$ tmp/main withdraw tmp/demo 1
+1: Coast out at 2025-12-20T08:00:00.000Z by Unit 7 (withdrawn)
 ```
 
 `report` records that someone saw the power `out` or `on`, and prints its line once that would
