@@ -194,115 +194,63 @@ Any older release's state folder still opens, but there's no going back. An olde
   works that out from the answers and reports that it kept.
 
 ## What's proved
-**A region's status,** whether its reports come from its feed or its crews. These aren't proved of
-the status that a withdrawal leaves. For that, see Withdrawals below.
-- A region becomes `in_service` only by two healthy observations with different times, both recent
-  at that moment. Two such observations, later than the last trouble and heard in order, one after
-  the other, always restore it if the first was recent when it was heard too. If the region
-  is held, the first has to be the crew report that lifts the hold.
-- New trouble starts the count over, unless both confirmations are dated after it and at most 10
-  seconds ahead of the clock, or it repeats a date that was moved. Only trouble takes a region out
-  of service. Unless the clock has been set back, older good service never weakens its two
-  confirmations, and they outweigh all older trouble but a crew's that holds the region.
-- A report that's no later than the last trouble changes nothing, unless a date that the worker has
-  kept is too far ahead of the clock (see NOTES.md). But the latest crew report always decides the
-  hold, and a feed that repeats a crew's trouble becomes its source.
-- The date of the last trouble to be moved is remembered until other trouble is moved. A feed that
-  repeats it changes nothing while it's over an hour ahead.
-- After any reports in any order, a region that's `in_service` has two healthy observations that are
-  later than all the trouble it ever reported. There's one exception: trouble that's still over an
-  hour ahead when a later, recent report is heard counts as an hour ahead of then, and so do its
-  feed's repeats of that date while it's over an hour ahead.
-- A region that has reported trouble never goes back to `unknown`.
-- An outage's `as_of` is the time of its latest trouble, if that's since 1970 and no trouble was
-  ever over an hour ahead of the clock. It's always between 1970 and an hour ahead.
-- For `in_service`, `as_of` is the time of a real healthy observation that's later than all trouble,
-  with the same exception. That it's the latest one is only tested.
-- After any reports in any order, a region is held just when a crew saw the power out and no crew
-  saw it on at a later time. It's then an `outage` with no good service to its credit, and the
-  report that lifts the hold leaves it an `outage`.
-- `source` really made an observation of that kind at that time. For an outage, that's if no trouble
-  was ever over an hour ahead. That it's `feed` when both did is only tested.
+The compiler proves these for every input, and `stet prove --list-claims` gives their exact terms.
+They rely on the claims of Stet's own libraries, and say nothing of how long anything takes.
 
-**Crew reports**
-- A report that's accepted has the word, time and name that were given, and its time is between 1970
-  and 10 seconds ahead. Which ones are accepted, and the checks of region and name, are only tested.
-- Recording adds a report at the end of the list unless it's there already, and changes no other.
-  The list reads back exactly from its bytes.
-- `report` and `withdraw` print their line only after their update of the reports file has
-  succeeded, and a `report` that exits with 2 hasn't tried one. The update itself is only tested:
-  that it saves what the desk asked for, survives a power cut, and takes turns with others.
-- A round takes in each waiting report for a listed region once, in order of their times and before
-  the feeds' answers. That report then stops waiting, and no other does. What `reports` prints is
-  only tested.
+- No round puts a region in service without two confirmations that have different times, are both
+  recent, and are later than the last trouble that it has kept. That covers withdrawals too.
+- No feed's answer clears a hold, and a withdrawal leaves its region held just when the remaining
+  reports call for that.
+- A round takes in each waiting report for a listed region once, and acts on every withdrawal that
+  it reads. Each changes only its own region.
+- Any `out` can be withdrawn, and nothing else. No command's change to the list loses or renumbers
+  a report, or undoes a withdrawal. `report` and `withdraw` print their line only after their update
+  of the file has succeeded.
+- Every notice lists each region once, and one whose feed didn't answer is unconfirmed. `confirmed`
+  and the notice's own `status` are as described above.
+- A notice is published only after its number and its statuses have been durably saved, and its
+  number is greater than the last one in the state. Both files read back exactly as they were saved.
+- Every call asks for a new connection, and every call to a feed has the 64 KiB limit.
 
-**Withdrawals**
-- Any `out` in the list can be withdrawn, and nothing else. That changes no number and no other
-  report, and neither recording nor withdrawing undoes it.
-- A round acts on every withdrawal that it reads, and takes in none of those reports.
-- The report's region is then held just when a remaining report that was taken in says `out`, and
-  none says `on` at a later time. No other region changes. Withdrawing a report that was never taken
-  in changes no region at all.
-- A withdrawal takes no region out of service unless the remaining reports hold it. No round, with
-  or without one, puts a region in service unless it has kept two confirmations with different
-  times, both recent as it closes and later than the last trouble that it has kept.
-- The rest of what the region then shows is only tested, whichever release took the report in. That
-  includes that none of the feed's trouble is lost, that it's in service only if it would be without
-  the report, and whether it's otherwise an `outage` or `unknown`.
-
-**A round**
-- The worker has one feed for each region in the file, and no name twice. A round has one answer for
-  each, and its notice one entry for each, in the file's order. That each feed is called at its own
-  URL, and that its reply is read correctly, is only tested.
-- Every call to a feed has the 64 KiB limit on its reply. Every call, to a feed or the publisher,
-  asks Stet's client for a new connection, with no less time to connect than the call has.
-- Each region takes in its own crew reports and answer and no other, by the rules above. One with no
-  answer is unconfirmed, and only crew reports and withdrawals can change its status. No answer
-  clears a hold. `confirmed` and the headline are as described above.
-- What's recent is judged by `--freshness`, and by a time that's read after the feeds are done.
-- Each new notice has a greater number than the last one in the state, whatever the clock does.
-
-**Saving and publishing**
-- A notice is published only after a state with its number and its statuses has been saved. The
-  worker writes no log line in a round before it saves, or before it publishes.
-- A save is a durable write of bytes that read back as exactly that state. Loading gives what the
-  file holds, and starts afresh only if it's missing. That each round goes on from the state that
-  the last one left, or that was loaded, is only tested.
-- The body of the PUT is the notice that the round decided. That every round sends one is only
-  tested.
-
-The proofs rely on the claims of Stet's own libraries, and say nothing of how long anything takes.
-
-## What's checked as it runs
-The options' limits and the limit on open files are checked at the start. So is the saved state,
-which counts as damaged if it keeps a confirmation that's no later than its region's last trouble,
-or any for a region that's held.
+These are proved of a region that has had no withdrawal, whatever order its reports came in.
+- Its confirmations are real observations, and are later than all the trouble that it ever reported.
+  A mistyped date counts as the time that it was moved to.
+- Two observations of good service that are later than the last trouble, and are heard one after the
+  other and in order, restore it unless it's held. Each has to be recent from when it's heard until
+  the second is.
+- Only trouble takes it out of service, and it never goes back from an outage to `unknown`. New
+  trouble starts the count over, unless both confirmations are later or it repeats a moved date.
+- It's held just when a crew saw the power out and no crew saw it on later, and is then an outage.
+- `as_of` and `source` come from a real observation, unless trouble was dated before 1970 or over an
+  hour ahead.
 
 ## What's only tested
-Everything about calls and time: reading the feeds and the settings, retries, `--interval` and
-`--deadline`, hung feeds, stopping, and that a retry carries the same notice and number. These tests
-run the whole worker against fake services, with simulated kills, power cuts, disk faults and lost
-or late calls. They also test that a printed report or withdrawal is never lost, that no report is
-taken in again after a restart, that a command which is frozen at any of its file operations holds
-up no notice or stop, and that no crew name is published. Six scripts run the built program over
-real sockets.
+- Everything about calls and time is only tested. That covers retries, `--interval` and
+  `--deadline`, hung feeds, stopping, and that each round sends a notice and goes on from the state
+  that the last one left.
+- So is reading the settings, the feeds' replies and what the desk types, and what `reports` prints.
+- So is the update of the reports file: that it saves what the desk asked for, survives a power cut,
+  and takes turns with other commands.
+- The rest of what a region shows after a withdrawal is compared with slow models. That includes
+  that none of its feed's trouble is lost, and whether it's an `outage` or `unknown`.
+- Tests alone show that no crew name is published, that `as_of` is the latest confirmation, and that
+  `source` is `feed` when both made the observation.
+- That a late retry doesn't replace a newer notice is tested against a fake that follows the table
+  above. It depends on the real service following that too.
 
-- test/storm.py takes 500 feeds through an outage, a kill and a recovery.
-- test/many_feeds.py has 5,000 feeds, 2,000 of them hung. Every working feed has to be heard, and
-  the notice has to arrive within a second of the deadline, though the worker is frozen for 2
-  seconds as it starts its calls, and nobody reads its log. It's skipped if it can't open 5,064
-  files.
-- test/broken_feeds.py has 300 feeds that all send the same costly reply, or all hang while they
-  connect, with only as many open files as the worker asks for. The other feeds have to be heard,
-  and the notice has to be on time. With the log's pipe full, rounds have to go on, and a stop has
-  to be prompt. No test has a name with over two addresses, or a lookup that hangs.
-- test/crew_reports.py enters 200 reports, 50 at a time, beside a running worker, and kills a first
-  try at each. It withdraws 100 more in the same way, and freezes a command as it writes.
-- test/firewall.py has a feed and a publisher that ignore a connection once it has been idle for 2
-  seconds. Both have to be reached in each of eight rounds.
-- test/slow_https.py has https feeds and publishers that wait up to 20 seconds before a handshake.
-  They have to be reached if the deadline allows, and can't hold up the notice or a stop. It's
-  skipped without `openssl`.
+The options, the limit on open files and the saved state are checked each time the worker starts.
+The state counts as damaged if it keeps a confirmation that's no later than its region's last
+trouble, or any for a region that's held.
 
-That a late retry doesn't replace a newer notice is tested against a fake that follows the table
-above, and depends on the real service following it too.
+## Working on it
+Start with `Evidence.after` in src/region.stet, which decides a region's status, and with
+`Worker.run_round` in src/worker.stet. A change has to pass `stet prove --thorough`, and then
+`stet test --thorough --scripts`.
+
+A module's tests lie beside it, or in the folder with its name, and make their observations with
+src/samples.tests. Those in src/scenarios/ run the whole worker against fake services, with
+simulated kills, power cuts, disk faults and lost or late calls.
+
+The scripts in test/ run the built program over real sockets, with up to 5,000 feeds, and share
+test/rig.py. A script is skipped if the machine lacks the open files, the `openssl` or the IPv6 that
+it needs. No test has a host name with over two addresses, or a lookup that hangs.
